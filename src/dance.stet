@@ -1,0 +1,141 @@
+// The two dancers, beat by beat, and the poles that rise under them. Only this module can change a
+// Dance, so its claims hold for every dance that's drawn.
+import ./floor { Heading, Spot }
+import ./moves { Dancer, Move, Role }
+
+pub const costume_squares = 5
+
+// Where the dancers are when a beat ends, and the moves that brought them there. A dancer with no
+// move holds still, as the tail does on the first beat and the head does on the last.
+pub data Beat { head: Dancer, tail: Dancer, head_move: Move?, tail_move: Move? }
+
+// Why a move is impossible.
+pub type Fault =
+  | shared_pole    // the head would land on the tail's pole
+  | overstretched  // the dancers would be farther apart than the costume is long
+  | inside_out     // the head would pass over the tail
+
+// The head would have come down at `landing`, on the beat when the tail reached `tail`.
+pub data Refusal { fault: Fault, landing: Spot, tail: Spot }
+
+pub type Dance {
+  pub readonly beats: List<Beat>,       // beat 0 is the opening pose
+  pub readonly poles: Map<Spot, Size>,  // the beat on which each pole rose
+  next_tail: Dancer,                    // where the tail will be after the head's latest move
+}
+  claim @beats.size > 0
+
+  // Every landing has a pole by then, and every pole has had a landing.
+  claim every at, beat in @beats {
+    has_risen(@poles, beat.head.spot, at) and has_risen(@poles, beat.tail.spot, at)
+  }
+  claim every spot, at in @poles {
+    at < @beats.size and (@beats[at].head.spot == spot or @beats[at].tail.spot == spot)
+  }
+
+  // No pole holds both dancers, and they're never more than five squares (2.5 m) apart.
+  claim every beat in @beats { beat.head.spot != beat.tail.spot }
+  claim every beat in @beats { distance_squared(beat.head.spot, beat.tail.spot) <= 25 }
+
+  // The tail performs each move one beat after the head.
+  claim every at in 1..@beats.size { follows(@beats[at - 1], @beats[at]) }
+  claim @next_tail == moved(@beats[@beats.size - 1].tail, @beats[@beats.size - 1].head_move, :tail)
+
+  // Once the tail has caught up, the lion is straight again. So the dance can always end safely.
+  claim is_straight(@beats[@beats.size - 1].head, @next_tail)
+
+spec fn has_risen(poles: Map<Spot, Size>, spot: Spot, beat: Int) -> Bool {
+  poles.get(spot) is some(rose) and rose <= beat
+}
+
+spec fn distance_squared(a: Spot, b: Spot) -> Int {
+  (a.x - b.x) * (a.x - b.x) + (a.y - b.y) * (a.y - b.y)
+}
+
+spec fn moved(dancer: Dancer, move: Move?, role: Role) -> Dancer {
+  if move is some(performed) { dancer.after(performed, role) } else { dancer }
+}
+
+spec fn follows(before: Beat, beat: Beat) -> Bool {
+  beat.tail_move == before.head_move
+    and beat.head == moved(before.head, beat.head_move, :head)
+    and beat.tail == moved(before.tail, beat.tail_move, :tail)
+}
+
+spec fn is_straight(head: Dancer, tail: Dancer) -> Bool {
+  tail.facing == head.facing
+    and tail.spine == head.spine
+    and head.spot.x - tail.spot.x == 2 * tail.spine.dx
+    and head.spot.y - tail.spot.y == 2 * tail.spine.dy
+}
+
+// `spine` is the way that the lion lay before the head moved.
+fn find_fault(head: Spot, tail: Spot, spine: Heading) -> Fault? {
+  spec ahead = (head.x - tail.x) * spine.dx + (head.y - tail.y) * spine.dy
+  claim (result == :shared_pole) == (head == tail)
+  claim (result == :inside_out) == (ahead < 0)
+  claim (result == :overstretched) == (ahead >= 0 and distance_squared(head, tail) > 25)
+
+  dx = head.x - tail.x
+  dy = head.y - tail.y
+  if head == tail { return :shared_pole }
+  if dx * spine.dx + dy * spine.dy < 0 { return :inside_out }
+
+  // The longest leaps overflow an Int when they're squared.
+  length_squared = i128(dx) * dx + i128(dy) * dy
+  if length_squared > costume_squares * costume_squares { :overstretched } else { none }
+}
+
+// The lion stands facing east, with a square's space between its two poles.
+pub fn Dance.new() -> Dance {
+  head = Dancer { spot: Spot { x: 2, y: 0 }, facing: :east, spine: :east }
+  tail = Dancer { ..head, spot: Spot { x: 0, y: 0 } }
+  var poles = Map<Spot, Size>()
+  poles[tail.spot] = 0
+  poles[head.spot] = 0
+  Dance { beats: [Beat { head, tail, head_move: none, tail_move: none }], poles, next_tail: tail }
+}
+
+pub fn Dance.last_beat(self) -> Beat { @beats[@beats.size - 1] }
+
+// Adds a beat on which the head performs the move, or else says why it can't and changes nothing.
+pub fn Dance.perform(edit self, move: Move) -> Refusal? {
+  spec before = (old self).last_beat()
+  spec landing = before.head.after(move, :head).spot
+  claim result?.fault == find_fault(landing, old @next_tail.spot, before.head.spine)
+  claim if result is none {
+    @beats == old @beats + [@last_beat()] and @last_beat().head_move == move
+  } else {
+    identical(self, old self)
+  }
+
+  last = @last_beat()
+  head = last.head.after(move, :head)
+  tail = @next_tail
+  if find_fault(head.spot, tail.spot, last.head.spine) is some(fault) {
+    return Refusal { fault, landing: head.spot, tail: tail.spot }
+  }
+
+  beat = Beat { head, tail, head_move: move, tail_move: last.head_move }
+  add_beat(edit @beats, edit @poles, beat)
+  @next_tail = tail.after(move, :tail)
+  none
+}
+
+// The head holds still for a beat, if the tail has a move left to perform.
+pub fn Dance.finish(edit self) {
+  claim @last_beat().head_move is none
+  claim @beats == old @beats or @beats == old @beats + [@last_beat()]
+
+  last = @last_beat()
+  if last.head_move is none { return }
+  beat = Beat { head: last.head, tail: @next_tail, head_move: none, tail_move: last.head_move }
+
+  add_beat(edit @beats, edit @poles, beat)
+}
+
+fn add_beat(edit beats: List<Beat>, edit poles: Map<Spot, Size>, beat: Beat) {
+  if not poles.has(beat.head.spot) { poles[beat.head.spot] = beats.size }
+  if not poles.has(beat.tail.spot) { poles[beat.tail.spot] = beats.size }
+  beats.push(beat)
+}
