@@ -1,0 +1,123 @@
+// Reads a routine, such as `repeat 4 { leap 3, wheel left }`, and plays its moves back in order.
+import scan
+import ./floor { Side }
+import ./moves { LeapLength, Move }
+
+pub type RepeatCount = Int where it >= 1
+
+// A routine is a flat list and not a tree, so that repeats can nest to any depth.
+pub type Word = move(Move) | repeat(RepeatCount) | end
+
+// `line` is where the word was written.
+pub data Cue { word: Word, line: Int }
+
+// Each `repeat` has an `end`, with at least one move between them.
+pub type Routine { pub readonly cues: List<Cue> }
+
+const default_leap = 2
+const word_ends = ascii_set(" \t\r\n,\{}#")
+
+// Returns the next word or brace, or "" at the end of the text. Commas count as spaces.
+fn next_token(edit input: scan.Scanner) -> (Text, Size) {
+  while input.eat_token(",") {}
+  start = input.offset()
+  if not input.eat("\{") and not input.eat("}") { _ = input.eat_until_one_of(word_ends) }
+  (input.text_since(start).lower_ascii(), start)
+}
+
+fn read_side(edit input: scan.Scanner, verb: Str) -> Side {
+  (token, start) = next_token(edit input)
+  Side.from_name(token) else fail input.error_at(start, "`{verb}` needs `left` or `right`")
+}
+
+fn read_leap_length(edit input: scan.Scanner) -> LeapLength {
+  if input.skip_to_token() is not some('0'..='9' | '-' | '+') { return default_leap }
+
+  (token, start) = next_token(edit input)
+  if token.parse_digits(10) is some(number) and LeapLength.of(number) is some(squares) {
+    return squares
+  }
+
+  fail input.error_at(start, "`leap` takes a whole number of squares, such as 2, 3 or 4")
+}
+
+fn read_repeat_count(edit input: scan.Scanner) -> RepeatCount {
+  (token, start) = next_token(edit input)
+  if token.parse_digits(10) is some(number) and RepeatCount.of(number) is some(count) {
+    return count
+  }
+
+  fail input.error_at(start, "`repeat` needs a count, as in `repeat 3 \{ leap }`")
+}
+
+pub fn parse(text: Str) -> Routine {
+  source = text.trim_prefix("\u{feff}")
+  lines = scan.LineIndex.new(source)
+  var input = scan.new(source, scan.Comments { line: "#" })
+  var cues = List<Cue>(), open_repeats = List<Size>()
+  loop {
+    (token, start) = next_token(edit input)
+    if token.is_empty() { break }
+
+    word: Word = match token {
+      "step" => :move(:step)
+      "leap" => :move(:leap(read_leap_length(edit input)))
+      "turn" => :move(:turn(read_side(edit input, token)))
+      "wheel" => :move(:wheel(read_side(edit input, token)))
+      "rear" => :move(:rear)
+      "repeat" => {
+        count = read_repeat_count(edit input)
+        input.expect_token("\{")
+        open_repeats.push(start)
+        :repeat(count)
+      }
+      "}" => {
+        if open_repeats.pop() is none { fail input.error_at(start, "this `}` closes no `repeat`") }
+        if cues.last()?.word is some(:repeat(_)) {
+          fail input.error_at(start, "there's nothing to repeat")
+        }
+
+        :end
+      }
+      else => fail input.error_at(
+        start,
+        "expected step, leap, turn, wheel, rear or repeat, but found `{token.first_bytes(40)}`",
+      )
+    }
+
+    cues.push(Cue { word, line: lines.line_at(start) })
+  }
+
+  if open_repeats.last() is some(start) { fail input.error_at(start, "this `repeat` has no `}`") }
+  Routine { cues }
+}
+
+type Repetition { first_cue: Size, rounds_left: Int }
+
+// Repeats are unrolled as they're played, so a dance that stops early costs only the part it
+// danced.
+pub type Player { routine: read Routine, next_cue: Size, repetitions: List<Repetition> }
+
+pub fn Routine.play(self) -> Player { Player { routine: self, next_cue: 0, repetitions: [] } }
+
+// Gives each move with the position of its cue.
+pub Player is Iterator {
+  fn next(edit self) -> (Move, Size)? {
+    loop {
+      at = @next_cue
+      cue = try @routine.cues.get(at)
+      @next_cue += 1
+      match cue.word {
+        :move(move) => return (move, at)
+        :repeat(count) => @repetitions.push(Repetition { first_cue: at + 1, rounds_left: count })
+        :end => {
+          ended = @repetitions.pop() else panic("parse gives every end a repeat")
+          if ended.rounds_left > 1 {
+            @repetitions.push(Repetition { ..ended, rounds_left: ended.rounds_left - 1 })
+            @next_cue = ended.first_cue
+          }
+        }
+      }
+    }
+  }
+}

@@ -1,0 +1,69 @@
+fn moves_of(text: Str) -> List<Move> {
+  routine = parse(text)
+  routine.play().map(((move, _)) => move)
+}
+
+fn error_of(text: Str) -> Text {
+  _ = parse(text) catch e { return "{e.line}:{e.column} {e.message}" }
+  "no error"
+}
+
+test "every word is read" {
+  expect moves_of("step leap leap 3 turn left wheel right rear")
+    == [:step, :leap(2), :leap(3), :turn(:left), :wheel(:right), :rear]
+}
+
+test "commas, comments, capitals and a byte-order mark make no difference" {
+  expect moves_of("\u{feff}# 獅\r\nLeap 3,,STEP# leap\r\nrepeat 1\{rear},")
+    == [:leap(3), :step, :rear]
+  expect moves_of(each("", " \n", "# leap", ",")).is_empty()
+}
+
+test "repeats nest" {
+  expect moves_of("repeat 2 \{ step repeat 2 \{ rear } } leap")
+    == [:step, :rear, :rear, :step, :rear, :rear, :leap(2)]
+  expect moves_of("repeat 1 \{".repeat(100_000) + "step" + "}".repeat(100_000)) == [:step]
+}
+
+test "a move knows its cue, and the cue knows its line" {
+  routine = parse("step\n\nrepeat 2 \{\n  rear\n}")
+  expect routine.play().map(((_, at)) => routine.cues[at].line) == [1, 4, 4]
+}
+
+test "a mistake is reported where it was made" {
+  expect error_of("step\n  prance")
+    == "2:3 expected step, leap, turn, wheel, rear or repeat, but found `prance`"
+  expect error_of("turn") == "1:5 `turn` needs `left` or `right`"
+  expect error_of("wheel round") == "1:7 `wheel` needs `left` or `right`"
+  expect error_of("leap {each("0", "1", "-3", "2.5", "4294967296", "9".repeat(30))}")
+    == "1:6 `leap` takes a whole number of squares, such as 2, 3 or 4"
+  expect error_of("repeat {each("0", "-1", "", "9".repeat(19))}\{ step }")
+    == "1:8 `repeat` needs a count, as in `repeat 3 \{ leap }`"
+  expect error_of("repeat 2 step").starts_with("1:10 expected")
+  expect error_of("step repeat 2 \{ step") == "1:6 this `repeat` has no `}`"
+  expect error_of("step }") == "1:6 this `}` closes no `repeat`"
+  expect error_of("repeat 2 \{ }") == "1:12 there's nothing to repeat"
+}
+
+type SmallCount = Int where 1 <= it <= 3
+data Phrase { count: SmallCount, first: Move, rest: List<Move> }
+
+test "a routine plays as if its repeats had been written out" (phrases: List<Phrase>) {
+  var text = "rear", expected: List<Move> = [:rear]
+  for phrase in phrases.first_items(4) {
+    moves = [phrase.first] + phrase.rest
+    text = "repeat {phrase.count} \{ {text}\n{moves.map(move => move.words()).join(", ")} }"
+    once = expected + moves
+    expected = List.filled(phrase.count, once).flat_map(round => round)
+  }
+
+  expect moves_of(text) == expected
+}
+
+test "damaged text is refused, or else it plays to its end" (position: u8, inserted: Char?) {
+  text = "repeat 2 \{ leap 3, repeat 3 \{ turn left } } # done\nrear"
+  at = Int(position) % text.size
+  damaged = text[..at] + (inserted.map(c => "{c}") else "") + text[at + 1..]
+  played = moves_of(damaged) catch _ { return }
+  expect played.size < 1000
+}
