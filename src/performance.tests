@@ -1,0 +1,36 @@
+import ./routine { parse }
+
+fn score_of(text: Str) -> Score { perform(parse(text)).score }
+fn note_on(text: Str) -> Text? { perform(parse(text)).mishap?.explanation() }
+
+test "leaps of two reuse the head's poles, and leaps of three don't" {
+  expect score_of("repeat 5 \{ leap 2 }") == Score { leaps: 5, gaps: 5, poles: 7 }
+  expect score_of("repeat 5 \{ leap 3 }") == Score { leaps: 5, gaps: 5, poles: 12 }
+}
+
+test "a gap counts once, whichever way it's leapt" {
+  expect score_of("turn left repeat 9 \{ leap 4, turn left, turn left }")
+    == Score { leaps: 9, gaps: 1, poles: 4 }
+}
+
+test "only leaps count as leaps" {
+  expect score_of("") == Score { leaps: 0, gaps: 0, poles: 2 }
+  expect score_of("rear, wheel left, turn right, step") == Score { leaps: 0, gaps: 0, poles: 6 }
+}
+
+test "an impossible move ends the dance, and scores nothing" {
+  expect score_of("leap, leap 4, leap") == score_of("leap")
+  expect score_of("repeat 9000000000000000000 \{ leap, turn left }").leaps == 2
+}
+
+test "the note says why a move is impossible" {
+  expect note_on("leap 3") is none
+  expect note_on("rear, leap 4")
+    == "Beat 2: leap 4 would put the dancers 3.0 m apart, and the costume allows 2.5 m."
+  expect note_on("turn left, leap 5")
+    == "Beat 2: leap 5 would put the dancers 2.7 m apart, and the costume allows 2.5 m."
+  expect note_on("turn left, turn left, leap")
+    == "Beat 3: leap 2 would land the head on the pole where the tail stands. One pole, one dancer."
+  expect note_on("turn left, turn left, leap 3")
+    == "Beat 3: leap 3 would carry the head back over the tail, and turn the costume inside out."
+}
