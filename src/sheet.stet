@@ -1,10 +1,18 @@
 // Lays out the whole page.
-import ./canvas { Canvas }
+import ./canvas { Canvas, Pen, graphite, pencil, point }
+import ./lettering { define_letters, write }
 import ./paper { draw_paper, page_height, page_width }
 import ./performance { Performance }
 
 pub fn draw_sheet(performance: Performance) -> Text {
   var canvas = Canvas.new()
+  define_letters(edit canvas)
   canvas.group("paper", draw_paper)
+  draw_title(edit canvas)
   canvas.svg(page_width, page_height, "Fewest Poles Wins: {performance.score.summary()}")
+}
+
+fn draw_title(edit canvas: Canvas) {
+  write(edit canvas, "Fewest Poles Wins", point(80, 76), 36, Pen { color: graphite, width: 3 })
+  canvas.sketch([point(76, 94), point(250, 91), point(470, 93)], pencil)
 }
