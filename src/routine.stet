@@ -8,6 +8,14 @@ pub type RepeatCount = Int where it >= 1
 // A routine is a flat list and not a tree, so that repeats can nest to any depth.
 pub type Word = move(Move) | repeat(RepeatCount) | end
 
+pub fn Word.text(self) -> Text {
+  match self {
+    :move(move) => move.words()
+    :repeat(count) => "repeat {count} \{"
+    :end => "}"
+  }
+}
+
 // `line` is where the word was written.
 pub data Cue { word: Word, line: Int }
 

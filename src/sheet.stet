@@ -1,6 +1,7 @@
 // Lays out the whole page.
 import ./canvas { Canvas, Pen, graphite, pencil, point }
 import ./lettering { define_letters, write }
+import ./margin { draw_margin }
 import ./paper { draw_paper, page_height, page_width }
 import ./performance { Performance }
 
@@ -9,6 +10,7 @@ pub fn draw_sheet(performance: Performance) -> Text {
   define_letters(edit canvas)
   canvas.group("paper", draw_paper)
   draw_title(edit canvas)
+  draw_margin(edit canvas, performance)
   canvas.svg(page_width, page_height, "Fewest Poles Wins: {performance.score.summary()}")
 }
 

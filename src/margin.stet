@@ -1,0 +1,151 @@
+// The margin: the routine, the tally, the circled score, and a challenge or a note on what went
+// wrong.
+import math { tau }
+import ./canvas {
+  Canvas, Pen, Point, curve, direction, graphite, pencil, point, polyline, red_ink, red_pen,
+}
+import ./lettering { text_width, wrap, write, write_centered }
+import ./paper { margin_left, square }
+import ./performance { Performance }
+import ./routine { Routine }
+import ./score { Score }
+
+const left = margin_left + square
+const width = 300.0
+const writing = Pen { color: graphite, width: 1.5 }
+const red_writing = Pen { color: red_ink, width: 1.8 }
+
+const listing_size = 14.0
+const listing_rows = 15
+const strokes_per_row = 25
+const tally_rows = 2
+
+pub fn draw_margin(edit canvas: Canvas, performance: Performance) {
+  score = performance.score
+  draw_heading(edit canvas, "the routine", 60)
+  draw_listing(edit canvas, performance.routine, performance.mishap?.cue, 100)
+  draw_tally(edit canvas, "leaps", score.leaps, 440)
+  draw_tally(edit canvas, "poles", score.poles, 560)
+  canvas.group("score", (edit inner) => draw_score(edit inner, score, point(left + 145, 790)))
+
+  if performance.mishap is some(mishap) {
+    canvas.group("note", (edit inner) => {
+      draw_heading(edit inner, "the dance stops here", 960)
+      draw_paragraph(edit inner, mishap.explanation(), 1000, red_writing)
+    })
+  } else {
+    draw_heading(edit canvas, "your turn", 960)
+    draw_paragraph(edit canvas, challenge(score), 1000, writing)
+  }
+}
+
+fn challenge(score: Score) -> Text {
+  if score.leaps == 0 {
+    return "No leaps yet. Can you dare one, and raise just two more poles?"
+  }
+
+  "Can you fit the same {score.daring()} onto fewer than {score.poles} poles?"
+}
+
+fn draw_heading(edit canvas: Canvas, text: Str, y: F64) {
+  write(edit canvas, text, point(left, y - 2), 19, Pen { ..writing, width: 1.9 })
+  canvas.sketch([point(left - 2, y + 8), point(left + text_width(text, 19), y + 7)], pencil)
+}
+
+fn draw_paragraph(edit canvas: Canvas, text: Str, y: F64, pen: Pen) {
+  for row, line in wrap(text, 17, width) {
+    write(edit canvas, line, point(left, y + F64(row) * 30), 17, pen)
+  }
+}
+
+// A word of the routine as it's copied out, `x` along its row.
+data Entry { text: Text, cue: Size, row: Int, x: F64 }
+
+// Keeps the author's line breaks, and adds more where a line is too long.
+fn lay_out(routine: Routine) -> List<Entry> {
+  var entries = List<Entry>(), row = 0, x = 0.0, depth = 0
+  for at, cue in routine.cues {
+    next = routine.cues.get(at + 1)
+    has_comma = next?.line == cue.line and next?.word != :end and cue.word is not :repeat(_)
+    text = cue.word.text() + if has_comma { "," } else { "" }
+    if cue.word is :end { depth -= 1 }
+
+    if at > 0
+        and (cue.line != routine.cues[at - 1].line or x + text_width(text, listing_size) > width) {
+      row += 1
+      x = F64(min(depth, 4)) * square
+    }
+
+    entries.push(Entry { text, cue: at, row, x })
+    x += text_width("{text} ", listing_size)
+    if cue.word is :repeat(_) { depth += 1 }
+  }
+
+  entries
+}
+
+// Of a routine that's too long, this shows the start, or else the part that leads to the refused
+// move.
+fn draw_listing(edit canvas: Canvas, routine: Routine, refused_cue: Size?, y: F64) {
+  entries = lay_out(routine)
+  first_row = if refused_cue is some(cue) { max(entries[cue].row + 1 - listing_rows, 0) } else { 0 }
+  if first_row > 0 {
+    write(edit canvas, "...", point(left, y - 18), listing_size, writing)
+  }
+
+  for entry in entries {
+    if entry.row < first_row { continue }
+    at = point(left + entry.x, y - 2 + F64(entry.row - first_row) * square)
+    if entry.row == first_row + listing_rows {
+      return write(edit canvas, "...", at - point(0, 4), listing_size, writing)
+    }
+
+    pen = if entry.cue == refused_cue { red_writing } else { writing }
+    write(edit canvas, entry.text, at, listing_size, pen)
+  }
+}
+
+// Strokes in bundles of five, for as many as there's room for.
+fn draw_tally(edit canvas: Canvas, label: Str, count: Int, y: F64) {
+  draw_heading(edit canvas, "{label}: {count}", y)
+  shown = min(count, strokes_per_row * tally_rows)
+  canvas.group("tally-{label}", (edit inner) => {
+    for n in 0..shown {
+      bundle =
+        point(left + 4 + F64(n % strokes_per_row / 5) * 60, y + 22 + F64(n / strokes_per_row) * 30)
+      ends = if n % 5 == 4 {
+        [point(-5, 18), point(38, 4)]
+      } else {
+        [point(F64(n % 5) * 10 + 2, 0), point(F64(n % 5) * 10, 22)]
+      }
+
+      from = bundle + ends[0] + inner.wobble(1.5)
+      to = bundle + ends[1] + inner.wobble(1.5)
+      inner.stroke(polyline([from, to]), Pen { ..pencil, width: 1.8 })
+    }
+  })
+
+  if count > shown {
+    write(edit canvas, "and {count - shown} more", point(left + 140, y + 92), 12, writing)
+  }
+}
+
+// Leaps over poles, like a fraction.
+fn draw_score(edit canvas: Canvas, score: Score, center: Point) {
+  above = score.leaps.with_noun("leap", "leaps")
+  below = "{score.poles} poles"
+  size = min(36, 200 / max(text_width(above, 1), text_width(below, 1)))
+  bold = Pen { color: red_ink, width: size / 10 }
+  write_centered(edit canvas, above, center - point(0, 36), size, bold)
+  canvas.stroke(curve([center + point(-92, 4), center, center + point(94, -1)]), red_pen)
+  write_centered(edit canvas, below, center + point(0, 34), size, bold)
+
+  // The pen goes a little more than once round, and spirals outward so that its ends miss.
+  var ring = List<Point>()
+  for n in 0..=14 {
+    outward = direction(F64(n) / 12 * tau - 2.3) * (0.95 + F64(n) * 0.007)
+    ring.push(center + outward.times(point(144, 106)) + canvas.wobble(3))
+  }
+
+  canvas.sketch(ring, Pen { ..red_pen, width: 4 })
+}
