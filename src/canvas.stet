@@ -29,6 +29,10 @@ pub fn Box.width(self) -> F64 { @right - @left }
 pub fn Box.height(self) -> F64 { @bottom - @top }
 pub fn Box.center(self) -> Point { point(@left + @right, @top + @bottom) / 2 }
 
+pub fn Box.grown(self, by: F64) -> Box {
+  Box { left: @left - by, top: @top - by, right: @right + by, bottom: @bottom + by }
+}
+
 pub fn Box.overlaps(self, other: Box) -> Bool {
   @left < other.right and other.left < @right and @top < other.bottom and other.top < @bottom
 }

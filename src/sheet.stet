@@ -1,16 +1,20 @@
 // Lays out the whole page.
-import ./canvas { Canvas, Pen, graphite, pencil, point }
+import ./canvas { Box, Canvas, Pen, graphite, pencil, point }
 import ./lettering { define_letters, write }
 import ./margin { draw_margin }
 import ./paper { draw_paper, page_height, page_width }
 import ./performance { Performance }
+import ./stage { draw_stage }
+
+const stage_frame = Box { left: 70, top: 105, right: 1230, bottom: 820 }
 
 pub fn draw_sheet(performance: Performance) -> Text {
   var canvas = Canvas.new()
   define_letters(edit canvas)
   canvas.group("paper", draw_paper)
   draw_title(edit canvas)
-  draw_margin(edit canvas, performance)
+  canvas.group("stage", (edit inner) => draw_stage(edit inner, performance, stage_frame))
+  canvas.group("margin", (edit inner) => draw_margin(edit inner, performance))
   canvas.svg(page_width, page_height, "Fewest Poles Wins: {performance.score.summary()}")
 }
 

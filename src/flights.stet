@@ -1,0 +1,68 @@
+// The dancers' paths through the air, and the cameras that put them on the page.
+import ./canvas { Box, Point, point }
+import ./dance { Dance }
+import ./floor { Spot, metres_per_square }
+import ./moves { Move, Role }
+
+// One dancer's part in one beat. `from` and `to` are the same if the dancer stays on a pole.
+pub data Flight { role: Role, move: Move?, from: Spot, to: Spot }
+
+pub fn flight_on(dance: Dance, beat: Int, role: Role) -> Flight {
+  before = dance.beats[max(beat - 1, 0)]
+  after = dance.beats[beat]
+  match role {
+    :head => Flight { role, move: after.head_move, from: before.head.spot, to: after.head.spot }
+    :tail => Flight { role, move: after.tail_move, from: before.tail.spot, to: after.tail.spot }
+  }
+}
+
+// Each flight from one pole to another, once, in the order that they were first flown.
+pub fn distinct_flights(dance: Dance) -> List<Flight> {
+  var flights = Set<Flight>()
+  for beat in 1..dance.beats.size {
+    for role in Role.all {
+      flight = flight_on(dance, beat, role)
+      if flight.from != flight.to { flights.add(flight) }
+    }
+  }
+
+  flights.keys()
+}
+
+pub fn Flight.is_leap(self) -> Bool { @move is some(:leap(_)) }
+pub fn Flight.metres(self) -> F64 { @from.metres_to(@to) }
+
+// Metres above the poles, as `progress` goes from 0 to 1.
+fn Flight.height(self, progress: F64) -> F64 {
+  peak = @metres() * if @is_leap() { 0.36 } else { 0.25 }
+  peak * 4 * progress * (1 - progress)
+}
+
+// `origin` is the top of a pole at (0, 0). `east` and `north` are how far a metre that way moves a
+// point on the page, and a metre upward moves it by `scale`.
+pub data Camera { origin: Point, east: Point, north: Point, scale: F64 }
+
+// Looks from the south and above, and from a little to the east so that no pole hides the next.
+pub fn Camera.oblique() -> Camera {
+  Camera { origin: point(0, 0), east: point(1, 0), north: point(0.58, -0.36), scale: 1 }
+}
+
+pub fn Camera.top_of(self, spot: Spot) -> Point {
+  @origin + (@east * F64(spot.x) + @north * F64(spot.y)) * metres_per_square
+}
+
+pub fn Camera.along(self, flight: Flight, progress: F64) -> Point {
+  @top_of(flight.from).mix(@top_of(flight.to), progress)
+    - point(0, flight.height(progress) * @scale)
+}
+
+// Zooms and pans so that what this camera shows in `scene` is centered in `frame`.
+pub fn Camera.fitted(self, scene: Box, frame: Box, max_zoom: F64) -> Camera {
+  zoom = min(max_zoom, min(frame.width() / scene.width(), frame.height() / scene.height()))
+  Camera {
+    origin: frame.center() + (@origin - scene.center()) * zoom,
+    east: @east * zoom,
+    north: @north * zoom,
+    scale: @scale * zoom,
+  }
+}

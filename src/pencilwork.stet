@@ -1,0 +1,78 @@
+// The pencilled parts of a study: poles, flight arcs and measurements.
+import ./canvas {
+  Box, Canvas, Pen, Point, direction, graphite, light_pencil, oval, paper_color, pencil, point,
+  polyline,
+}
+import ./flights { Camera, Flight }
+import ./lettering { text_box, write_centered }
+import ./moves { Role }
+
+const plate_metres = 0.17
+const shaft_metres = 0.04
+
+// The tail's lines are dashed, and in blue pencil.
+pub fn pen_for(role: Role) -> Pen {
+  match role {
+    :head => Pen { color: graphite, width: 1.7, opacity: 0.9 }
+    :tail => Pen { color: "#3f6fa3", width: 1.5, opacity: 0.85, dashes: "6 5" }
+  }
+}
+
+// `scale` is pixels to the metre.
+pub fn draw_pole(edit canvas: Canvas, top: Point, metres: F64, scale: F64) {
+  foot = top + point(0, metres * scale)
+  half = point(shaft_metres * scale, 0)
+  plate = plate_metres * scale
+  outline = Pen { ..pencil, width: min(pencil.width, 0.3 + scale / 80) }
+  canvas.group("pole", (edit inner) => {
+    inner.shape(oval(foot, plate * 0.7, plate * 0.22), "#e6e0d0", light_pencil)
+    inner.shape(polyline([top - half, foot - half, foot + half, top + half]), "#f1ebdb", outline)
+    inner.stroke(
+      polyline([top + half * 0.45, foot + half * 0.45 + inner.wobble(half.x * 0.3)]),
+      Pen { color: graphite, width: half.x * 0.8, opacity: 0.22 },
+    )
+    inner.shape(oval(top + point(0, plate * 0.2), plate, plate * 0.33), "#b5b0a8", outline)
+    inner.shape(oval(top, plate, plate * 0.33), paper_color, outline)
+  })
+}
+
+pub fn draw_arrowhead(edit canvas: Canvas, tip: Point, from: Point, pen: Pen) {
+  back = (from - tip).normalize_or_zero() * min(9, (from - tip).length())
+  barbs = [tip + back.rotate(direction(0.42)), tip, tip + back.rotate(direction(-0.42))]
+  canvas.stroke(polyline(barbs), Pen { ..pen, dashes: "none" })
+}
+
+pub fn draw_arc(edit canvas: Canvas, camera: Camera, flight: Flight) {
+  pen = pen_for(flight.role)
+  points = List.filled_by(9, n => camera.along(flight, F64(n) / 8))
+  canvas.group("arc", (edit inner) => {
+    inner.sketch(points, pen)
+    draw_arrowhead(edit inner, points[8], points[7], pen)
+  })
+}
+
+const label_size = 13.0
+
+fn label_for(metres: F64) -> Text { "{metres.to_fixed(1)} m" }
+
+// The space that a measurement's figure takes.
+pub fn label_box(from: Point, to: Point, metres: F64) -> Box {
+  text_box(label_for(metres), from.mix(to, 0.5), label_size)
+}
+
+// A line with an arrow at each end, and its length written on a patch that's been rubbed clean.
+pub fn draw_measurement(edit canvas: Canvas, from: Point, to: Point, metres: F64, pen: Pen) {
+  middle = from.mix(to, 0.5)
+  patch = label_box(from, to, metres)
+  canvas.group("measurement", (edit inner) => {
+    inner.stroke(polyline([from, to]), pen)
+    draw_arrowhead(edit inner, from, middle, pen)
+    draw_arrowhead(edit inner, to, middle, pen)
+    inner.fill(oval(middle, patch.width() * 0.6, patch.height() * 0.68), paper_color, 0.94)
+    write_centered(edit inner, label_for(metres), middle, label_size, Pen {
+      ..pen,
+      width: 1.5,
+      opacity: 1,
+    })
+  })
+}
