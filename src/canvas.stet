@@ -124,6 +124,16 @@ pub fn Canvas.group(edit self, class: Str, draw: fn(edit Canvas)) {
   @add("<g class='{class}'>\n{@marks_of(draw)}</g>\n")
 }
 
+// Where a group's origin goes, and how it's scaled and then tilted clockwise.
+pub data Placement { at: Point, scale: F64 = 1, is_mirrored: Bool = false, degrees: F64 = 0 }
+
+pub fn Canvas.placed(edit self, class: Str, placement: Placement, draw: fn(edit Canvas)) {
+  scale = placement.scale.round_to(6)
+  across = if placement.is_mirrored { -scale } else { scale }
+  transform = "translate({pair(placement.at)}) scale({across} {scale}) rotate({placement.degrees})"
+  @add("<g class='{class}' transform='{transform}'>\n{@marks_of(draw)}</g>\n")
+}
+
 fn Canvas.marks_of(edit self, draw: fn(edit Canvas)) -> List<Html> {
   first = @marks.size
   draw(edit self)
