@@ -1,0 +1,133 @@
+// The whole lion: two dancers, the head, and the cloth that joins them. The near hem is lifted, so
+// that the dancers can be seen at work. Sizes are in centimetres, with the lion facing right.
+import math { pi }
+import ./athlete { Stance, draw_athlete, pose_for }
+import ./canvas { Box, Canvas, Pen, Placement, Point, closed_curve, curve, point }
+import ./ink { amber, crimson, draw_dot, draw_fur, gold, jade, outline, scarlet }
+import ./lion_head { draw_lion_head }
+
+// `head` and `tail` are where the dancers' feet are on the page, and `scale` is pixels to the
+// metre.
+pub data Figure { head: Point, tail: Point, head_stance: Stance, tail_stance: Stance, scale: F64 }
+
+// How the lion's head is carried: its tilt in degrees, and how far its jaw is open.
+table carriage(stance: Stance) -> (F64, F64) {
+  :poised   => (2, 7)
+  :striding => (6, 9)
+  :flying   => (-7, 15)
+  :rearing  => (-17, 17)
+}
+
+// The lion faces away from its tail.
+fn Figure.is_mirrored(self) -> Bool { @head.x < @tail.x }
+
+// Where the head dancer is, measured from the tail dancer.
+fn Figure.lead(self) -> Point {
+  apart = (@head - @tail) * (100 / @scale)
+  point(apart.x.abs(), apart.y)
+}
+
+// The middle of the lion's head, which is held by the rim behind its jaw.
+fn Figure.mask(self) -> Point {
+  @lead() + pose_for(:head, @head_stance).arm.end + point(30, -31)
+}
+
+pub fn Figure.bounds(self) -> Box {
+  mask = @mask()
+  rear = if @tail_stance is :flying | :rearing { -115.0 } else { -95.0 }
+  corners = [point(rear, 5), point(rear, -185), mask + point(75, -80), @lead() + point(0, 5)]
+  across = if @is_mirrored() { -1.0 } else { 1.0 }
+  Box.around(corners.map(p => @tail + point(p.x * across, p.y) * (@scale / 100)))
+}
+
+pub fn draw_lion(edit canvas: Canvas, figure: Figure) {
+  head_pose = pose_for(:head, figure.head_stance)
+  tail_pose = pose_for(:tail, figure.tail_stance)
+  (degrees, gape) = carriage(figure.head_stance)
+  cloth = Cloth { rump: tail_pose.hip + point(-12, -16), neck: figure.mask() + point(-22, -18) }
+  placement = Placement {
+    at: figure.tail,
+    scale: figure.scale / 100,
+    is_mirrored: figure.is_mirrored(),
+  }
+
+  canvas.placed("lion", placement, (edit lion) => {
+    draw_lining(edit lion, cloth)
+    draw_athlete(edit lion, point(0, 0), tail_pose)
+    draw_plume(edit lion, cloth.rump)
+    draw_cloth(edit lion, cloth)
+    draw_athlete(edit lion, figure.lead(), head_pose)
+    draw_lion_head(edit lion, Placement { at: figure.mask(), degrees }, gape)
+  })
+}
+
+data Cloth { rump: Point, neck: Point }
+
+// The cloth arches over the tail dancer's back, and sweeps up to the head.
+fn Cloth.spine(self, along: F64) -> Point {
+  span = @neck.x - @rump.x
+  back = @rump + point(span * 0.18, -66)
+  withers = @neck + point(-span * 0.38, 42)
+  middle = back.mix(withers, along)
+  @rump.mix(back, along).mix(middle, along).mix(middle.mix(withers.mix(@neck, along), along), along)
+}
+
+// `along` goes from 0 at the rump to 1 at the neck, and `down` from -1 at the ridge to 1 at the
+// hem.
+fn Cloth.at(self, along: F64, down: F64) -> Point {
+  forward = (@spine(along + 0.02) - @spine(along - 0.02)).normalize_or_zero()
+  ripple = (along * 5 * pi).sin() * 1.6 * (down + 1.6)
+  @spine(along) + forward.perpendicular() * (down * (17 + 9 * along) + ripple)
+}
+
+fn Cloth.line(self, down: F64) -> List<Point> { List.filled_by(17, n => @at(F64(n) / 16, down)) }
+
+// The far side of the cloth hangs lower, and shows behind the dancers.
+fn draw_lining(edit canvas: Canvas, cloth: Cloth) {
+  hem = List.filled_by(17, n => {
+    along = F64(n) / 16
+    cloth.at(along, 1) + point(0, 30 * (along * pi).sin() + 8)
+  })
+
+  canvas.shape(closed_curve(cloth.line(0) + hem.reversed()), crimson, outline)
+  draw_fur(edit canvas, hem, 6, "#eadfcb")
+}
+
+fn draw_cloth(edit canvas: Canvas, cloth: Cloth) {
+  canvas.shape(closed_curve(cloth.line(-1) + cloth.line(1).reversed()), scarlet, outline)
+
+  // Two rows of scales, each tucked under the row above.
+  count = ((cloth.neck - cloth.rump).length() / 15).to_int_clamped(8, 30)
+  for (top, shift, color) in [(-0.15, 0.0, amber), (-0.85, 0.5, gold)] {
+    for n in 0..count {
+      from = (F64(n) + shift) / F64(count)
+      to = from + 1 / F64(count)
+      edge = [
+        cloth.at(from, top),
+        cloth.at(from * 0.85 + to * 0.15, top + 0.5),
+        cloth.at((from + to) / 2, top + 0.74),
+        cloth.at(from * 0.15 + to * 0.85, top + 0.5),
+        cloth.at(to, top),
+      ]
+      canvas.shape(curve(edge), color, Pen { ..outline, width: 0.9 })
+      draw_dot(edit canvas, cloth.at((from + to) / 2, top + 0.36), 1.9, jade)
+    }
+  }
+
+  draw_fur(edit canvas, cloth.line(-1), 9)
+  draw_fur(edit canvas, [cloth.at(0, -1), cloth.at(-0.02, 0)] + cloth.line(1), 8)
+}
+
+fn draw_plume(edit canvas: Canvas, rump: Point) {
+  canvas.placed("plume", Placement { at: rump + point(-6, -16) }, (edit plume) => {
+    plume.shape(
+      "M0 6C-30 14-50-4-62-26C-48-24-44-20-40-18C-46-32-44-44-36-56C-32-44-26-38-22-36C-20-44-14-48-8-50C-12-32 6-20 4 0Z",
+      gold,
+      outline,
+    )
+    plume.fill(
+      "M-2 2C-20 4-32-6-38-12C-30-12-26-12-24-10C-30-20-32-28-32-36C-22-24-6-18-2 2Z",
+      scarlet,
+    )
+  })
+}
