@@ -33,6 +33,15 @@ pub fn Box.grown(self, by: F64) -> Box {
   Box { left: @left - by, top: @top - by, right: @right + by, bottom: @bottom + by }
 }
 
+pub fn Box.joined(self, other: Box) -> Box {
+  Box {
+    left: min(@left, other.left),
+    top: min(@top, other.top),
+    right: max(@right, other.right),
+    bottom: max(@bottom, other.bottom),
+  }
+}
+
 pub fn Box.overlaps(self, other: Box) -> Bool {
   @left < other.right and other.left < @right and @top < other.bottom and other.top < @bottom
 }

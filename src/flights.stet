@@ -1,7 +1,7 @@
 // The dancers' paths through the air, and the cameras that put them on the page.
 import ./canvas { Box, Point, point }
 import ./dance { Dance }
-import ./floor { Spot, metres_per_square }
+import ./floor { Side, Spot, metres_per_square }
 import ./moves { Move, Role }
 
 // One dancer's part in one beat. `from` and `to` are the same if the dancer stays on a pole.
@@ -42,9 +42,10 @@ fn Flight.height(self, progress: F64) -> F64 {
 // point on the page, and a metre upward moves it by `scale`.
 pub data Camera { origin: Point, east: Point, north: Point, scale: F64 }
 
-// Looks from the south and above, and from a little to the east so that no pole hides the next.
-pub fn Camera.oblique() -> Camera {
-  Camera { origin: point(0, 0), east: point(1, 0), north: point(0.58, -0.36), scale: 1 }
+// Looks from the south and above, and from a little to one side so that no pole hides the next.
+pub fn Camera.oblique(side: Side) -> Camera {
+  lean = if side is :right { 0.58 } else { -0.58 }
+  Camera { origin: point(0, 0), east: point(1, 0), north: point(lean, -0.36), scale: 1 }
 }
 
 pub fn Camera.top_of(self, spot: Spot) -> Point {

@@ -8,14 +8,15 @@ test "a flight that's flown again is listed once, and standing still isn't liste
 
 test "a flight leaves one pole, rises, and lands on the other" {
   flight = flight_on(perform(parse("leap 3")).dance, 2, :tail)
-  camera = Camera.oblique()
+  camera = Camera.oblique(:right)
   expect camera.along(flight, 0) == point(0, 0) and camera.along(flight, 1) == point(1.5, 0)
   expect camera.along(flight, 0.5).y < -0.5
 }
 
 test "a fitted camera keeps the scene inside the frame" {
   scene = Box { left: 0, top: -1, right: 10, bottom: 1 }
-  camera = Camera.oblique().fitted(scene, Box { left: 100, top: 0, right: 300, bottom: 100 }, 50)
+  camera =
+    Camera.oblique(:right).fitted(scene, Box { left: 100, top: 0, right: 300, bottom: 100 }, 50)
   expect camera.top_of(Spot { x: 0, y: 0 }) == point(100, 50)
   expect camera.top_of(Spot { x: 20, y: 0 }) == point(300, 50)
 }

@@ -13,5 +13,6 @@ test "the stage has each pole, each flight and each measured gap" {
   stage = part_of(sheet_of("leap 3, step, rear"), "stage", "margin")
   expect stage.count("class='pole'") == 6
   expect stage.count("class='arc'") == 4
+  expect stage.count("class='lion'") == 1
   expect stage.count("aria-label='1.5 m'") == 1
 }

@@ -3,6 +3,8 @@ import ./canvas { Box, Canvas, Pen, Point, pencil, point }
 import ./dance { Dance }
 import ./flights { Camera, Flight, distinct_flights }
 import ./floor { Spot }
+import ./lion { draw_lion }
+import ./moments { Instant, boldest_apart, distinct_instants }
 import ./pencilwork { draw_arc, draw_measurement, draw_pole, label_box }
 import ./performance { Performance }
 import ./score { gap_between }
@@ -12,23 +14,47 @@ const max_pixels_per_metre = 150.0
 
 pub fn draw_stage(edit canvas: Canvas, performance: Performance, frame: Box) {
   dance = performance.dance
-  camera = Camera.oblique().fitted(scene_of(dance), frame, max_pixels_per_metre)
-  flights = distinct_flights(dance)
+  instants = distinct_instants(dance)
+  view = best_view(instants)
+  forest = forest_bounds(dance, view)
+  inked = boldest_apart(instants, view, forest.width() / 10 - 1)
 
-  // The far poles go first, so that the near ones cover them.
+  var scene = forest
+  for instant in inked { scene = scene.joined(instant.figure(view).bounds()) }
+  camera = view.fitted(scene, frame, max_pixels_per_metre)
+
+  // What's far goes first, so that what's near covers it.
   for spot in dance.poles.keys().sorted_by(spot => -spot.y) {
     draw_pole(edit canvas, camera.top_of(spot), pole_metres, camera.scale)
   }
 
+  flights = distinct_flights(dance)
   measure_gaps(edit canvas, camera, flights)
   for flight in flights { draw_arc(edit canvas, camera, flight) }
+  for instant in inked.sorted_by(instant => -instant.head.to.y) {
+    draw_lion(edit canvas, instant.figure(camera))
+  }
 }
 
-// All that the oblique camera has to show, in metres.
-fn scene_of(dance: Dance) -> Box {
+// Stands on whichever side shows the lion better.
+fn best_view(instants: [Instant]) -> Camera {
+  right = Camera.oblique(:right)
+  left = Camera.oblique(:left)
+  advantage = best_appeal(instants, left) - best_appeal(instants, right)
+  if advantage > 0 { left } else { right }
+}
+
+fn best_appeal(instants: [Instant], view: Camera) -> F64 {
+  var best = 0.0
+  for instant in instants { best = max(best, instant.appeal(view)) }
+  best
+}
+
+// The poles and the arcs above them, in metres.
+fn forest_bounds(dance: Dance, view: Camera) -> Box {
   var corners = List<Point>()
   for spot, _ in dance.poles {
-    top = Camera.oblique().top_of(spot)
+    top = view.top_of(spot)
     corners.extend([top + point(-0.3, -0.8), top + point(0.3, pole_metres + 0.15)])
   }
 

@@ -1,0 +1,77 @@
+// The middle of each beat, and which of them are bold enough to ink.
+import ./athlete { stance_for }
+import ./dance { Dance }
+import ./flights { Camera, Flight, flight_on }
+import ./lion { Figure }
+import ./moves { Move }
+
+pub data Instant { beat: Int, head: Flight, tail: Flight }
+
+pub fn instant_on(dance: Dance, beat: Int) -> Instant {
+  Instant { beat, head: flight_on(dance, beat, :head), tail: flight_on(dance, beat, :tail) }
+}
+
+// A beat that repeats an earlier one on the same poles is left out.
+pub fn distinct_instants(dance: Dance) -> List<Instant> {
+  var first = Map<(Flight, Flight), Instant>()
+  for beat in 0..dance.beats.size {
+    instant = instant_on(dance, beat)
+    _ = first.get_or_insert((instant.head, instant.tail), instant)
+  }
+
+  first.values()
+}
+
+fn boldness_of(move: Move?) -> Int {
+  match move {
+    none | some(:turn(_)) => 0
+    some(:step) => 1
+    some(:wheel(_)) => 2
+    some(:rear) => 5
+    some(:leap(squares)) => 2 * Int(squares)
+  }
+}
+
+// The audience mostly watches the head.
+pub fn Instant.boldness(self) -> Int { 3 * boldness_of(@head.move) + boldness_of(@tail.move) }
+
+// The figures are drawn a little small, so that they hide less of the poles.
+const figure_scale = 0.85
+
+pub fn Instant.figure(self, camera: Camera) -> Figure {
+  Figure {
+    head: camera.along(@head, 0.5),
+    tail: camera.along(@tail, 0.5),
+    head_stance: stance_for(@head.move),
+    tail_stance: stance_for(@tail.move),
+    scale: camera.scale * figure_scale,
+  }
+}
+
+// Boldness counts for less where the camera sees one dancer in front of the other, or sees
+// a flight end on.
+pub fn Instant.appeal(self, camera: Camera) -> F64 {
+  figure = @figure(camera)
+  metres_across = (figure.head.x - figure.tail.x).abs() / camera.scale
+  foreshortening = if @head.from.y == @head.to.y { 1.0 } else { 0.8 }
+  F64(@boldness() + 1) * min(metres_across, 1).powi(3) * foreshortening
+}
+
+const most_lions = 5
+
+// The most appealing instants whose lions stay `spacing` apart on the page. Of equals, the
+// farthest hides the fewest poles.
+pub fn boldest_apart(instants: [Instant], camera: Camera, spacing: F64) -> List<Instant> {
+  var chosen = List<Instant>()
+  for instant in instants.sorted_by(instant => (-instant.appeal(camera), -instant.head.to.y)) {
+    if chosen.size == most_lions { break }
+    if chosen.first() is some(best) and instant.appeal(camera) < best.appeal(camera) / 3 { break }
+
+    room = instant.figure(camera).bounds().grown(spacing)
+    if not chosen.any(other => other.figure(camera).bounds().overlaps(room)) {
+      chosen.push(instant)
+    }
+  }
+
+  chosen
+}
