@@ -20,13 +20,19 @@ pub fn pen_for(role: Role) -> Pen {
 
 // `scale` is pixels to the metre.
 pub fn draw_pole(edit canvas: Canvas, top: Point, metres: F64, scale: F64) {
+  base = oval(top + point(0, metres * scale), 0.12 * scale, 0.04 * scale)
+  canvas.shape(base, "#e6e0d0", light_pencil)
+  draw_pole_top(edit canvas, top, metres, scale)
+}
+
+// The plate, and so many metres of the shaft below it.
+pub fn draw_pole_top(edit canvas: Canvas, top: Point, metres: F64, scale: F64) {
   foot = top + point(0, metres * scale)
   half = point(shaft_metres * scale, 0)
   plate = plate_metres * scale
   outline = Pen { ..pencil, width: min(pencil.width, 0.3 + scale / 80) }
   canvas.group("pole", (edit inner) => {
-    inner.shape(oval(foot, plate * 0.7, plate * 0.22), "#e6e0d0", light_pencil)
-    inner.shape(polyline([top - half, foot - half, foot + half, top + half]), "#f1ebdb", outline)
+    inner.shape(polyline([foot - half, top - half, top + half, foot + half]), "#f1ebdb", outline)
     inner.stroke(
       polyline([top + half * 0.45, foot + half * 0.45 + inner.wobble(half.x * 0.3)]),
       Pen { color: graphite, width: half.x * 0.8, opacity: 0.22 },

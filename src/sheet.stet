@@ -5,8 +5,10 @@ import ./margin { draw_margin }
 import ./paper { draw_paper, page_height, page_width }
 import ./performance { Performance }
 import ./stage { draw_stage }
+import ./studies { draw_studies }
 
-const stage_frame = Box { left: 70, top: 105, right: 1230, bottom: 820 }
+const stage_frame = Box { left: 70, top: 105, right: 1230, bottom: 830 }
+const studies_frame = Box { left: 380, top: 865, right: 1250, bottom: 1180 }
 
 pub fn draw_sheet(performance: Performance) -> Text {
   var canvas = Canvas.new()
@@ -14,6 +16,7 @@ pub fn draw_sheet(performance: Performance) -> Text {
   canvas.group("paper", draw_paper)
   draw_title(edit canvas)
   canvas.group("stage", (edit inner) => draw_stage(edit inner, performance, stage_frame))
+  canvas.group("studies", (edit inner) => draw_studies(edit inner, performance, studies_frame))
   canvas.group("margin", (edit inner) => draw_margin(edit inner, performance))
   canvas.svg(page_width, page_height, "Fewest Poles Wins: {performance.score.summary()}")
 }

@@ -10,7 +10,7 @@ fn part_of(svg: Str, class: Str, next_class: Str) -> Text {
 }
 
 test "the stage has each pole, each flight and each measured gap" {
-  stage = part_of(sheet_of("leap 3, step, rear"), "stage", "margin")
+  stage = part_of(sheet_of("leap 3, step, rear"), "stage", "studies")
   expect stage.count("class='pole'") == 6
   expect stage.count("class='arc'") == 4
   expect stage.count("class='lion'") == 1
