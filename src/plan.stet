@@ -1,0 +1,83 @@
+// The poles from above, on the paper's own squares, to show which ones earn their keep.
+import ./canvas { Box, Canvas, Pen, curve, oval, paper_color, pencil, point }
+import ./dance { Dance }
+import ./flights { Camera, distinct_flights, flight_on }
+import ./floor { Spot, metres_per_square }
+import ./lettering { write_centered }
+import ./moves { Role }
+import ./paper { square }
+import ./pencilwork { draw_arrowhead, pen_for }
+import ./performance { Performance }
+
+const caption_height = 56.0
+const reused_color: Str = "#ffd75e"
+
+pub fn draw_plan(edit canvas: Canvas, performance: Performance, frame: Box) {
+  dance = performance.dance
+  camera = from_above(dance.poles.keys(), Box { ..frame, bottom: frame.bottom - caption_height })
+  radius = min(camera.east.x * metres_per_square * 0.44, 11)
+
+  // Each path bows to its own left, so that a way back doesn't lie on the way out.
+  for flight in distinct_flights(dance) {
+    from = camera.top_of(flight.from)
+    to = camera.top_of(flight.to)
+    bend = from.mix(to, 0.5)
+      - (to - from).perpendicular() * if flight.role is :head { 0.12 } else { 0.2 }
+    tip = to + (bend - to).normalize_or_zero() * radius
+    pen = Pen { ..pen_for(flight.role), width: 1.1 }
+    canvas.stroke(curve([from, bend, tip]), pen)
+    if radius > 6 { draw_arrowhead(edit canvas, tip, bend, pen) }
+  }
+
+  for spot, landings in count_landings(dance) {
+    center = camera.top_of(spot)
+    color = if landings > 1 { reused_color } else { paper_color }
+    canvas.group("pole", (edit inner) => inner.shape(oval(center, radius, radius), color, pencil))
+    if radius > 6 and landings < 100 {
+      write_centered(edit canvas, "{landings}", center + point(1, 0), radius * 1.1, pencil)
+    }
+  }
+
+  middle = point(frame.center().x, frame.bottom)
+  write_centered(
+    edit canvas,
+    "from above: landings per pole",
+    middle - point(0, 28),
+    14,
+    pen_for(:head),
+  )
+  write_centered(
+    edit canvas,
+    "gold poles were used again",
+    middle - point(0, 8),
+    14,
+    pen_for(:head),
+  )
+}
+
+// Taking the opening pose counts as a landing. Turning or rearing on a pole doesn't.
+fn count_landings(dance: Dance) -> Map<Spot, Int> {
+  var landings = Map<Spot, Int>()
+  for beat in 0..dance.beats.size {
+    for role in Role.all {
+      flight = flight_on(dance, beat, role)
+      if beat == 0 or flight.from != flight.to { landings.increment(flight.to) }
+    }
+  }
+
+  landings
+}
+
+// Where there's room, a square of the floor is a whole number of the paper's, and the lines agree.
+fn from_above(spots: [Spot], frame: Box) -> Camera {
+  floor = Box.around(spots.map(spot => point(F64(spot.x), -F64(spot.y))))
+  fitting = min(frame.width() / (floor.width() + 1), frame.height() / (floor.height() + 1))
+  pixels = if fitting < square { fitting } else { min((fitting / square).floor(), 3) * square }
+  origin = frame.center() - floor.center() * pixels
+  Camera {
+    origin: (origin / square).map(n => n.round()) * square,
+    east: point(pixels / metres_per_square, 0),
+    north: point(0, -pixels / metres_per_square),
+    scale: 0,
+  }
+}
