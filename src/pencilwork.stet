@@ -82,3 +82,11 @@ pub fn draw_measurement(edit canvas: Canvas, from: Point, to: Point, metres: F64
     })
   })
 }
+
+pub const caption_height = 52.0
+
+// Writes one of the two rows at the foot of a panel.
+pub fn draw_caption(edit canvas: Canvas, panel: Box, row: Int, text: Str, pen: Pen) {
+  center = point(panel.center().x, panel.bottom - 28 + F64(row) * 20)
+  write_centered(edit canvas, text, center, 14, pen)
+}

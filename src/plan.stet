@@ -6,10 +6,9 @@ import ./floor { Spot, metres_per_square }
 import ./lettering { write_centered }
 import ./moves { Role }
 import ./paper { square }
-import ./pencilwork { draw_arrowhead, pen_for }
+import ./pencilwork { caption_height, draw_arrowhead, draw_caption, pen_for }
 import ./performance { Performance }
 
-const caption_height = 56.0
 const reused_color: Str = "#ffd75e"
 
 pub fn draw_plan(edit canvas: Canvas, performance: Performance, frame: Box) {
@@ -38,21 +37,8 @@ pub fn draw_plan(edit canvas: Canvas, performance: Performance, frame: Box) {
     }
   }
 
-  middle = point(frame.center().x, frame.bottom)
-  write_centered(
-    edit canvas,
-    "from above: landings per pole",
-    middle - point(0, 28),
-    14,
-    pen_for(:head),
-  )
-  write_centered(
-    edit canvas,
-    "gold poles were used again",
-    middle - point(0, 8),
-    14,
-    pen_for(:head),
-  )
+  draw_caption(edit canvas, frame, 0, "from above: landings per pole", pen_for(:head))
+  draw_caption(edit canvas, frame, 1, "gold poles were used again", pen_for(:head))
 }
 
 // Taking the opening pose counts as a landing. Turning or rearing on a pole doesn't.

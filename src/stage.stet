@@ -7,6 +7,7 @@ import ./lion { draw_lion }
 import ./moments { Instant, boldest_apart, distinct_instants }
 import ./pencilwork { draw_arc, draw_measurement, draw_pole, label_box }
 import ./performance { Performance }
+import ./refused { draw_refused, refused_bounds, refused_flight }
 import ./score { gap_between }
 
 const pole_metres = 1.9
@@ -21,6 +22,8 @@ pub fn draw_stage(edit canvas: Canvas, performance: Performance, frame: Box) {
 
   var scene = forest
   for instant in inked { scene = scene.joined(instant.figure(view).bounds()) }
+  refused = performance.mishap.map(mishap => refused_flight(dance, mishap))
+  if refused is some(flight) { scene = scene.joined(refused_bounds(view, flight)) }
   camera = view.fitted(scene, frame, max_pixels_per_metre)
 
   // What's far goes first, so that what's near covers it.
@@ -34,6 +37,8 @@ pub fn draw_stage(edit canvas: Canvas, performance: Performance, frame: Box) {
   for instant in inked.sorted_by(instant => -instant.head.to.y) {
     draw_lion(edit canvas, instant.figure(camera))
   }
+
+  if refused is some(flight) { draw_refused(edit canvas, camera, flight) }
 }
 
 // Stands on whichever side shows the lion better.

@@ -1,27 +1,40 @@
 // Close-ups of single beats along the foot of the page, each seen from the side.
-import ./canvas { Box, Canvas, Pen, pencil, point }
-import ./dance { Dance }
+import ./canvas { Box, Canvas, Pen, Point, pencil, point, red_pen }
+import ./dance { Beat, Dance }
 import ./flights { Camera, Flight }
-import ./floor { Heading, turned }
-import ./lettering { write_centered }
+import ./floor { Heading, Spot, turned }
 import ./lion { draw_lion }
 import ./moments { Instant, distinct_instants }
-import ./pencilwork { draw_arc, draw_measurement, draw_pole_top, pen_for }
-import ./performance { Performance }
+import ./pencilwork {
+  caption_height, draw_arc, draw_caption, draw_measurement, draw_pole_top, pen_for,
+}
+import ./performance { Mishap, Performance }
+import ./refused { draw_refused, refused_bounds, refused_flight }
 
 const study_count = 3
 const stub_metres = 0.75
 const max_pixels_per_metre = 80.0
-const caption_height = 48.0
 
+// After an impossible move, the last study shows why the dance stopped.
 pub fn draw_studies(edit canvas: Canvas, performance: Performance, frame: Box) {
-  chosen = boldest_of_each_kind(distinct_instants(performance.dance), study_count)
-  width = frame.width() / F64(chosen.size)
+  dance = performance.dance
+  stops = if performance.mishap is none { 0 } else { 1 }
+  chosen = boldest_of_each_kind(distinct_instants(dance), study_count - stops)
   for n, instant in chosen {
-    left = frame.left + F64(n) * width
-    panel = Box { ..frame, left: left + 8, right: left + width - 8 }
-    canvas.group("study", (edit inner) => draw_study(edit inner, performance.dance, instant, panel))
+    panel = panel_in(frame, n, chosen.size + stops)
+    canvas.group("study", (edit inner) => draw_study(edit inner, dance, instant, panel))
   }
+
+  if performance.mishap is some(mishap) {
+    panel = panel_in(frame, chosen.size, chosen.size + stops)
+    canvas.group("study", (edit inner) => draw_stop(edit inner, dance, mishap, panel))
+  }
+}
+
+fn panel_in(frame: Box, position: Int, count: Int) -> Box {
+  width = frame.width() / F64(count)
+  left = frame.left + F64(position) * width
+  Box { ..frame, left: left + 8, right: left + width - 8 }
 }
 
 // Takes each of the head's bold moves once before it takes any again with another move of the
@@ -57,47 +70,84 @@ fn side_view(spine: Heading, across: Heading) -> Camera {
   }
 }
 
-fn draw_study(edit canvas: Canvas, dance: Dance, instant: Instant, panel: Box) {
-  head = dance.beats[instant.beat].head
-  view = side_view(head.spine, if instant.head.is_leap() { head.facing } else { head.spine })
+// Draws the poles that the dancers use in this instant, and returns a camera that fits them, the
+// lion and `also` into the panel.
+fn set_scene(
+  edit canvas: Canvas,
+  instant: Instant,
+  view: Camera,
+  also: Box?,
+  panel: Box,
+) -> Camera {
   spots = Set.of([instant.head.from, instant.head.to, instant.tail.from, instant.tail.to]).keys()
-
   var scene = instant.figure(view).bounds()
+  if also is some(extra) { scene = scene.joined(extra) }
   for spot in spots {
     top = view.top_of(spot)
     scene = scene.joined(Box.around([top - point(0.2, 0), top + point(0.2, stub_metres)]))
   }
 
-  camera =
-    view.fitted(scene, Box { ..panel, bottom: panel.bottom - caption_height }, max_pixels_per_metre)
+  picture = Box { ..panel, bottom: panel.bottom - caption_height }
+  camera = view.fitted(scene, picture, max_pixels_per_metre)
   for top in spots.map(spot => camera.top_of(spot)).sorted_by(top => top.y) {
     draw_pole_top(edit canvas, top, stub_metres, camera.scale)
   }
 
+  camera
+}
+
+fn draw_study(edit canvas: Canvas, dance: Dance, instant: Instant, panel: Box) {
+  head = dance.beats[instant.beat].head
+  view = side_view(head.spine, if instant.head.is_leap() { head.facing } else { head.spine })
+  camera = set_scene(edit canvas, instant, view, none, panel)
   for flight in [instant.tail, instant.head] {
     if flight.from != flight.to { draw_arc(edit canvas, camera, flight) }
   }
 
   if instant.head.is_leap() {
-    drop = point(0, 0.45 * camera.scale)
-    from = camera.top_of(instant.head.from) + drop
-    to = camera.top_of(instant.head.to) + drop
+    from = below(camera, instant.head.from)
+    to = below(camera, instant.head.to)
     draw_measurement(edit canvas, from, to, instant.head.metres(), Pen { ..pencil, width: 1 })
   }
 
   draw_lion(edit canvas, instant.figure(camera))
-  draw_caption(
-    edit canvas,
-    panel,
-    "beat {instant.beat}, head: {words_for(instant.head)}",
-    "tail: {words_for(instant.tail)}",
-  )
+  head_caption = "beat {instant.beat}, head: {words_for(instant.head)}"
+  draw_caption(edit canvas, panel, 0, head_caption, pen_for(:head))
+  draw_caption(edit canvas, panel, 1, "tail: {words_for(instant.tail)}", pen_for(:tail))
+}
+
+// The dancers know better than to try the move, so they're shown holding their poles.
+fn draw_stop(edit canvas: Canvas, dance: Dance, mishap: Mishap, panel: Box) {
+  Beat { head, tail, .. } = dance.last_beat()
+  instant = Instant {
+    beat: mishap.beat,
+    head: Flight { role: :head, move: none, from: head.spot, to: head.spot },
+    tail: Flight { role: :tail, move: none, from: tail.spot, to: tail.spot },
+  }
+
+  is_too_far = mishap.refusal.fault is :overstretched
+  view = side_view(head.spine, if is_too_far { head.facing } else { head.spine })
+  flight = refused_flight(dance, mishap)
+  camera = set_scene(edit canvas, instant, view, refused_bounds(view, flight), panel)
+  draw_lion(edit canvas, instant.figure(camera))
+  draw_refused(edit canvas, camera, flight)
+  if is_too_far {
+    metres = tail.spot.metres_to(mishap.refusal.landing)
+    from = below(camera, tail.spot)
+    draw_measurement(edit canvas, from, below(camera, flight.to), metres, Pen {
+      ..red_pen,
+      width: 1.2,
+    })
+  }
+
+  pen = Pen { ..red_pen, width: 1.6 }
+  draw_caption(edit canvas, panel, 0, "beat {mishap.beat}: no {mishap.move.words()}", pen)
+  draw_caption(edit canvas, panel, 1, "both dancers hold their poles", pen)
+}
+
+// Where a measurement meets a pole's shaft.
+fn below(camera: Camera, spot: Spot) -> Point {
+  camera.top_of(spot) + point(0, 0.45 * camera.scale)
 }
 
 fn words_for(flight: Flight) -> Text { flight.move?.words() else "holds still" }
-
-fn draw_caption(edit canvas: Canvas, panel: Box, head_line: Str, tail_line: Str) {
-  middle = point(panel.center().x, panel.bottom)
-  write_centered(edit canvas, head_line, middle - point(0, 28), 14, pen_for(:head))
-  write_centered(edit canvas, tail_line, middle - point(0, 8), 14, pen_for(:tail))
-}

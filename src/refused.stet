@@ -1,0 +1,39 @@
+// The impossible move, drawn in red as far as the spot where no pole rose.
+import ./canvas { Box, Canvas, Pen, Point, curve, point, polyline, red_pen }
+import ./dance { Dance }
+import ./flights { Camera, Flight }
+import ./performance { Mishap }
+
+const longest_drawn_leap = 6
+
+// A wildly long leap is drawn shorter, so that it doesn't shrink the rest of the page.
+pub fn refused_flight(dance: Dance, mishap: Mishap) -> Flight {
+  head = dance.last_beat().head
+  is_too_long = mishap.move is :leap(squares) and squares > longest_drawn_leap
+  to = if is_too_long {
+    head.spot.toward(head.facing, longest_drawn_leap)
+  } else {
+    mishap.refusal.landing
+  }
+
+  Flight { role: :head, move: mishap.move, from: head.spot, to }
+}
+
+pub fn refused_bounds(camera: Camera, flight: Flight) -> Box {
+  Box.around([0.0, 0.5, 1.0].map(progress => camera.along(flight, progress)))
+    .grown(0.25 * camera.scale)
+}
+
+pub fn draw_refused(edit canvas: Canvas, camera: Camera, flight: Flight) {
+  canvas.group("refused", (edit inner) => {
+    arc = List.filled_by(9, n => camera.along(flight, F64(n) / 8))
+    inner.stroke(curve(arc), Pen { ..red_pen, dashes: "2 7" })
+    draw_cross(edit inner, camera.top_of(flight.to), max(0.13 * camera.scale, 7))
+  })
+}
+
+fn draw_cross(edit canvas: Canvas, center: Point, reach: F64) {
+  for arm in [point(reach, reach), point(reach, -reach)] {
+    canvas.stroke(polyline([center - arm, center + arm]), Pen { ..red_pen, width: 3.6 })
+  }
+}
