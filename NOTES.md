@@ -2,8 +2,8 @@
 
 ## Open questions
 - **What is "the same daring"?** If it were only the number of leaps, four poles would always win,
-  by leaping to and fro over one gap. So the margin also counts the different gaps that were leapt,
-  and the challenge names both numbers.
+  by leaping to and fro over one gap. So the challenge also names how many different gaps were
+  leapt, and the leaps' total length.
 - **Does a footfall mean each foot?** Here a dancer lands with both feet on one pole's plate.
 - **Does the tail finish when the head's move is impossible?** Here it does. The sheet shows the
   routine up to that move, as if it had ended there, with the refused move in red.

@@ -7,7 +7,7 @@ fn with_tool(scene: fn()) {
 
 test "the drawing is printed or saved, and the score goes to standard error" with scenarios {
   with_tool(() => {
-    score = "2 leaps over 2 different gaps, on 4 poles\n"
+    score = "2 leaps over 2 different gaps, 2.0 m in all, on 4 poles\n"
     printed = run_command("in")
     expect printed.exit_code == 0 and printed.stderr == score
     expect printed.stdout.starts_with("<svg ") and printed.stdout.ends_with("</svg>\n")
@@ -22,7 +22,7 @@ test "an impossible move still gives a drawing, and exits with 1" with scenarios
     result = run_command("", input: "leap\nleap 4")
     expect result.exit_code == 1 and result.stdout.ends_with("</svg>\n")
     expect result.stderr == """
-      1 leap over 1 gap, on 3 poles
+      1 leap over 1 gap, 1.0 m in all, on 3 poles
       poles: line 2: Beat 2: leap 4 would put the dancers 3.0 m apart, and the costume allows 2.5 m.
 
       """

@@ -44,7 +44,7 @@ fn challenge(score: Score) -> Text {
     return "No leaps yet. Can you dare one, and raise just two more poles?"
   }
 
-  "Can you fit the same {score.daring()} onto fewer than {score.poles} poles?"
+  "Can you fit the same {score.daring()}, onto fewer than {score.poles} poles?"
 }
 
 fn draw_heading(edit canvas: Canvas, text: Str, y: F64) {

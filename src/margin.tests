@@ -21,7 +21,8 @@ test "the margin has the routine, the tally, the score and a challenge" {
   svg = margin_of("repeat 3 \{ leap 3 rear }")
   expect writing_on(svg)
     == "the routine repeat 3 \{ leap 3, rear } leaps: 3 poles: 8 3 leaps 8 poles "
-      + "your turn Can you fit the same 3 leaps over 3 different gaps onto fewer than 8 poles?"
+      + "your turn Can you fit the same 3 leaps over 3 different gaps, 4.5 m in all, "
+      + "onto fewer than 8 poles?"
   expect strokes_in(svg, "tally-leaps") == 3 and strokes_in(svg, "tally-poles") == 8
 }
 

@@ -4,18 +4,19 @@ fn score_of(text: Str) -> Score { perform(parse(text)).score }
 fn note_on(text: Str) -> Text? { perform(parse(text)).mishap?.explanation() }
 
 test "leaps of two reuse the head's poles, and leaps of three don't" {
-  expect score_of("repeat 5 \{ leap 2 }") == Score { leaps: 5, gaps: 5, poles: 7 }
-  expect score_of("repeat 5 \{ leap 3 }") == Score { leaps: 5, gaps: 5, poles: 12 }
+  expect score_of("repeat 5 \{ leap 2 }") == Score { leaps: 5, gaps: 5, metres: 5, poles: 7 }
+  expect score_of("repeat 5 \{ leap 3 }") == Score { leaps: 5, gaps: 5, metres: 7.5, poles: 12 }
 }
 
 test "a gap counts once, whichever way it's leapt" {
   expect score_of("turn left repeat 9 \{ leap 4, turn left, turn left }")
-    == Score { leaps: 9, gaps: 1, poles: 4 }
+    == Score { leaps: 9, gaps: 1, metres: 18, poles: 4 }
 }
 
 test "only leaps count as leaps" {
-  expect score_of("") == Score { leaps: 0, gaps: 0, poles: 2 }
-  expect score_of("rear, wheel left, turn right, step") == Score { leaps: 0, gaps: 0, poles: 6 }
+  expect score_of("") == Score { leaps: 0, gaps: 0, metres: 0, poles: 2 }
+  expect score_of("rear, wheel left, turn right, step")
+    == Score { leaps: 0, gaps: 0, metres: 0, poles: 6 }
 }
 
 test "an impossible move ends the dance, and scores nothing" {

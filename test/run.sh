@@ -21,7 +21,7 @@ expect_text() {
 printf 'repeat 3 { leap }\n' > in
 expect_exit 0 "$PROGRAM" in -o sheet.svg
 expect_text sheet.svg '</svg>'
-expect_text err '3 leaps over 3 different gaps, on 5 poles'
+expect_text err '3 leaps over 3 different gaps, 3.0 m in all, on 5 poles'
 
 expect_exit 0 "$PROGRAM" < in
 cmp out sheet.svg
