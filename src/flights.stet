@@ -34,7 +34,9 @@ pub fn Flight.metres(self) -> F64 { @from.metres_to(@to) }
 
 // Metres above the poles, as `progress` goes from 0 to 1.
 fn Flight.height(self, progress: F64) -> F64 {
-  peak = @metres() * if @is_leap() { 0.36 } else { 0.25 }
+  // The tail flies lower, which also keeps two arcs over one gap apart.
+  steepness = if @is_leap() { 0.38 } else { 0.26 }
+  peak = @metres() * steepness * if @role is :tail { 0.75 } else { 1 }
   peak * 4 * progress * (1 - progress)
 }
 

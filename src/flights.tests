@@ -10,7 +10,7 @@ test "a flight leaves one pole, rises, and lands on the other" {
   flight = flight_on(perform(parse("leap 3")).dance, 2, :tail)
   camera = Camera.oblique(:right)
   expect camera.along(flight, 0) == point(0, 0) and camera.along(flight, 1) == point(1.5, 0)
-  expect camera.along(flight, 0.5).y < -0.5
+  expect camera.along(flight, 0.5).y < -0.4
 }
 
 test "a fitted camera keeps the scene inside the frame" {

@@ -32,12 +32,21 @@ fn Figure.mask(self) -> Point {
   @lead() + pose_for(:head, @head_stance).arm.end + point(30, -31)
 }
 
+// A clear place for a label, 10 pixels above the tail's plume.
+pub fn Figure.above_plume(self) -> Point {
+  tip = pose_for(:tail, @tail_stance).hip + point(-52, -90)
+  @on_page(tip) - point(0, 10)
+}
+
+fn Figure.on_page(self, p: Point) -> Point {
+  @tail + point(if @is_mirrored() { -p.x } else { p.x }, p.y) * (@scale / 100)
+}
+
 pub fn Figure.bounds(self) -> Box {
   mask = @mask()
   rear = if @tail_stance is :flying | :rearing { -115.0 } else { -95.0 }
   corners = [point(rear, 5), point(rear, -185), mask + point(75, -80), @lead() + point(0, 5)]
-  across = if @is_mirrored() { -1.0 } else { 1.0 }
-  Box.around(corners.map(p => @tail + point(p.x * across, p.y) * (@scale / 100)))
+  Box.around(corners.map(p => @on_page(p)))
 }
 
 pub fn draw_lion(edit canvas: Canvas, figure: Figure) {

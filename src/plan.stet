@@ -54,11 +54,16 @@ fn count_landings(dance: Dance) -> Map<Spot, Int> {
   landings
 }
 
-// Where there's room, a square of the floor is a whole number of the paper's, and the lines agree.
+// Where there's room, a square of the floor is a whole or half number of the paper's.
 fn from_above(spots: [Spot], frame: Box) -> Camera {
   floor = Box.around(spots.map(spot => point(F64(spot.x), -F64(spot.y))))
   fitting = min(frame.width() / (floor.width() + 1), frame.height() / (floor.height() + 1))
-  pixels = if fitting < square { fitting } else { min((fitting / square).floor(), 3) * square }
+  pixels = if fitting < square {
+    fitting
+  } else {
+    min((fitting / square * 2).floor() / 2, 3) * square
+  }
+
   origin = frame.center() - floor.center() * pixels
   Camera {
     origin: (origin / square).map(n => n.round()) * square,

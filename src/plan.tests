@@ -9,7 +9,7 @@ test "landings are counted for both dancers" {
 }
 
 test "a small plan's poles stand where the paper's lines cross" {
-  spots = [Spot { x: 0, y: 0 }, Spot { x: 5, y: -3 }]
+  spots = [Spot { x: 0, y: 0 }, Spot { x: 5, y: -5 }]
   camera = from_above(spots, Box { left: 63, top: 861, right: 360, bottom: 1120 })
-  expect spots.map(spot => camera.top_of(spot)) == [point(120, 940), point(320, 1060)]
+  expect spots.map(spot => camera.top_of(spot)) == [point(120, 900), point(320, 1100)]
 }

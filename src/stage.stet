@@ -3,6 +3,7 @@ import ./canvas { Box, Canvas, Pen, Point, pencil, point }
 import ./dance { Dance }
 import ./flights { Camera, Flight, distinct_flights }
 import ./floor { Spot }
+import ./lettering { write_centered }
 import ./lion { draw_lion }
 import ./moments { Instant, boldest_apart, distinct_instants }
 import ./pencilwork { draw_arc, draw_measurement, draw_pole, label_box }
@@ -35,7 +36,9 @@ pub fn draw_stage(edit canvas: Canvas, performance: Performance, frame: Box) {
   measure_gaps(edit canvas, camera, flights)
   for flight in flights { draw_arc(edit canvas, camera, flight) }
   for instant in inked.sorted_by(instant => -instant.head.to.y) {
-    draw_lion(edit canvas, instant.figure(camera))
+    figure = instant.figure(camera)
+    draw_lion(edit canvas, figure)
+    write_centered(edit canvas, "beat {instant.beat}", figure.above_plume(), 13, pencil)
   }
 
   if refused is some(flight) { draw_refused(edit canvas, camera, flight) }
