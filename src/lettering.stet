@@ -107,13 +107,14 @@ pub fn write_centered(edit canvas: Canvas, text: Str, center: Point, size: F64, 
   write(edit canvas, text, center + point(-text_width(text, size) / 2, size * 0.42), size, pen)
 }
 
-// Breaks text at its spaces, into lines of at most `width` unless a single word is wider.
+// Breaks text at its spaces, into lines of at most `width` unless a single word is wider. A length
+// is never parted from its unit.
 pub fn wrap(text: Str, size: F64, width: F64) -> List<Text> {
   var lines = List<Text>(), line = ""
   for word in text.words() {
     if line.is_empty() {
       line = word
-    } else if text_width("{line} {word}", size) <= width {
+    } else if word is "m" | "m." or text_width("{line} {word}", size) <= width {
       line.add(" {word}")
     } else {
       lines.push(replace(edit line, word))
@@ -127,5 +128,6 @@ pub fn wrap(text: Str, size: F64, width: F64) -> List<Text> {
 expect text_width("Ab", 32) == 46
 expect wrap("on a tall pole", 16, 85) == ["on a tall", "pole"]
 expect wrap("plum blossom", 16, 1) == ["plum", "blossom"]
+expect wrap("just 2.5 m apart", 16, 1) == ["just", "2.5 m", "apart"]
 expect wrap("", 16, 85).is_empty()
 expect text_width("the quick brown fox jumps over a lazy dog 0123456789", 16) > 0

@@ -32,11 +32,8 @@ fn Figure.mask(self) -> Point {
   @lead() + pose_for(:head, @head_stance).arm.end + point(30, -31)
 }
 
-// A clear place for a label, 10 pixels above the tail's plume.
-pub fn Figure.above_plume(self) -> Point {
-  tip = pose_for(:tail, @tail_stance).hip + point(-52, -90)
-  @on_page(tip) - point(0, 10)
-}
+// A clear place for a label.
+pub fn Figure.above_horn(self) -> Point { @on_page(@mask() + point(0, -76)) - point(0, 12) }
 
 fn Figure.on_page(self, p: Point) -> Point {
   @tail + point(if @is_mirrored() { -p.x } else { p.x }, p.y) * (@scale / 100)

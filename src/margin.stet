@@ -11,7 +11,7 @@ import ./routine { Routine }
 import ./score { Score }
 
 const left = margin_left + square
-const width = 300.0
+const width = 280.0
 const writing = Pen { color: graphite, width: 1.5 }
 const red_writing = Pen { color: red_ink, width: 1.8 }
 
@@ -41,10 +41,10 @@ pub fn draw_margin(edit canvas: Canvas, performance: Performance) {
 
 fn challenge(score: Score) -> Text {
   if score.leaps == 0 {
-    return "No leaps yet. Can you dare one, and raise just two more poles?"
+    return "No leaps yet. How many can you dare, and on how few poles?"
   }
 
-  "Can you fit the same {score.daring()}, onto fewer than {score.poles} poles?"
+  "Can you fit the same {score.daring()}, onto fewer than {score.poles.with_commas()} poles?"
 }
 
 fn draw_heading(edit canvas: Canvas, text: Str, y: F64) {
@@ -107,7 +107,7 @@ fn draw_listing(edit canvas: Canvas, routine: Routine, refused_cue: Size?, y: F6
 
 // Strokes in bundles of five, for as many as there's room for.
 fn draw_tally(edit canvas: Canvas, label: Str, count: Int, y: F64) {
-  draw_heading(edit canvas, "{label}: {count}", y)
+  draw_heading(edit canvas, "{label}: {count.with_commas()}", y)
   shown = min(count, strokes_per_row * tally_rows)
   canvas.group("tally-{label}", (edit inner) => {
     for n in 0..shown {
@@ -126,14 +126,20 @@ fn draw_tally(edit canvas: Canvas, label: Str, count: Int, y: F64) {
   })
 
   if count > shown {
-    write(edit canvas, "and {count - shown} more", point(left + 140, y + 92), 12, writing)
+    write(
+      edit canvas,
+      "and {(count - shown).with_commas()} more",
+      point(left + 100, y + 92),
+      12,
+      writing,
+    )
   }
 }
 
 // Leaps over poles, like a fraction.
 fn draw_score(edit canvas: Canvas, score: Score, center: Point) {
   above = score.leaps.with_noun("leap", "leaps")
-  below = "{score.poles} poles"
+  below = "{score.poles.with_commas()} poles"
   size = min(36, 200 / max(text_width(above, 1), text_width(below, 1)))
   bold = Pen { color: red_ink, width: size / 10 }
   write_centered(edit canvas, above, center - point(0, 36), size, bold)

@@ -33,7 +33,7 @@ fn boldness_of(move: Move?) -> Int {
 }
 
 // The audience mostly watches the head.
-pub fn Instant.boldness(self) -> Int { 3 * boldness_of(@head.move) + boldness_of(@tail.move) }
+pub fn Instant.boldness(self) -> Int { 4 * boldness_of(@head.move) + boldness_of(@tail.move) }
 
 // The figures are drawn a little small, so that they hide less of the poles.
 const figure_scale = 0.85
@@ -59,17 +59,22 @@ pub fn Instant.appeal(self, camera: Camera) -> F64 {
 
 const most_lions = 5
 
-// The most appealing instants whose lions stay `spacing` apart on the page. Of equals, the
-// farthest hides the fewest poles.
+// The most appealing instants whose lions stay `spacing` apart on the page. Each move of the head's
+// gets its chance before any is shown twice. Of equals, the farthest hides the fewest poles.
 pub fn boldest_apart(instants: [Instant], camera: Camera, spacing: F64) -> List<Instant> {
+  ranked = instants.sorted_by(instant => (-instant.appeal(camera), -instant.head.to.y))
   var chosen = List<Instant>()
-  for instant in instants.sorted_by(instant => (-instant.appeal(camera), -instant.head.to.y)) {
-    if chosen.size == most_lions { break }
-    if chosen.first() is some(best) and instant.appeal(camera) < best.appeal(camera) / 3 { break }
+  for may_repeat in [false, true] {
+    for instant in ranked {
+      if chosen.size == most_lions or instant.appeal(camera) < ranked[0].appeal(camera) / 3 {
+        break
+      }
 
-    room = instant.figure(camera).bounds().grown(spacing)
-    if not chosen.any(other => other.figure(camera).bounds().overlaps(room)) {
-      chosen.push(instant)
+      if not may_repeat and chosen.any(other => other.head.move == instant.head.move) { continue }
+
+      room = instant.figure(camera).bounds().grown(spacing)
+      is_crowded = chosen.any(other => other.figure(camera).bounds().overlaps(room))
+      if not is_crowded { chosen.push(instant) }
     }
   }
 

@@ -36,5 +36,6 @@ pub fn Score.daring(self) -> Text {
 }
 
 pub fn Score.summary(self) -> Text {
-  if @leaps == 0 { "no leaps, on {@poles} poles" } else { "{@daring()}, on {@poles} poles" }
+  daring = if @leaps == 0 { "no leaps" } else { @daring() }
+  "{daring}, on {@poles.with_commas()} poles"
 }

@@ -10,7 +10,7 @@ import ./plan { draw_plan }
 import ./stage { draw_stage }
 import ./studies { draw_studies }
 
-const stage_frame = Box { left: 70, top: 105, right: 1230, bottom: 830 }
+const stage_frame = Box { left: 70, top: 122, right: 1225, bottom: 830 }
 const plan_frame = Box { left: 60, top: 855, right: 370, bottom: 1180 }
 const studies_frame = Box { left: 380, top: 865, right: 1250, bottom: 1180 }
 

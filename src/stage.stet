@@ -38,7 +38,7 @@ pub fn draw_stage(edit canvas: Canvas, performance: Performance, frame: Box) {
   for instant in inked.sorted_by(instant => -instant.head.to.y) {
     figure = instant.figure(camera)
     draw_lion(edit canvas, figure)
-    write_centered(edit canvas, "beat {instant.beat}", figure.above_plume(), 13, pencil)
+    write_centered(edit canvas, "beat {instant.beat}", figure.above_horn(), 13, pencil)
   }
 
   if refused is some(flight) { draw_refused(edit canvas, camera, flight) }
@@ -70,7 +70,8 @@ fn forest_bounds(dance: Dance, view: Camera) -> Box {
 }
 
 // Measures the head's leaps from shaft to shaft, near the floor. A figure that would crowd another
-// moves up the poles, or else is left out.
+// moves up the poles, or else is left out, as is one
+// whose gap is too small to hold it.
 fn measure_gaps(edit canvas: Canvas, camera: Camera, flights: [Flight]) {
   var labels = List<Box>(), gaps = Set<(Spot, Spot)>()
   for flight in flights {
@@ -83,6 +84,7 @@ fn measure_gaps(edit canvas: Canvas, camera: Camera, flights: [Flight]) {
       from = camera.top_of(flight.from) + drop
       to = camera.top_of(flight.to) + drop
       label = label_box(from, to, flight.metres()).grown(12)
+      if (to - from).length() < label.width() / 2 { break }
       if labels.any(other => other.overlaps(label)) { continue }
 
       labels.push(label)
