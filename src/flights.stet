@@ -59,6 +59,23 @@ pub fn Camera.along(self, flight: Flight, progress: F64) -> Point {
     - point(0, flight.height(progress) * @scale)
 }
 
+// A vast dance is drawn so small that many marks fall on the same pixel. These two keep one of
+// each, so that the file stays small enough to open.
+pub fn Camera.visible_spots(self, spots: [Spot]) -> List<Spot> {
+  Map.of(spots, spot => (@pixel_of(spot), spot)).values()
+}
+
+pub fn Camera.visible_flights(self, flights: [Flight]) -> List<Flight> {
+  Map
+    .of(flights, flight => ((flight.role, @pixel_of(flight.from), @pixel_of(flight.to)), flight))
+    .values()
+}
+
+fn Camera.pixel_of(self, spot: Spot) -> (Int, Int) {
+  top = @top_of(spot)
+  (top.x.to_int_clamped(), top.y.to_int_clamped())
+}
+
 // Zooms and pans so that what this camera shows in `scene` is centered in `frame`.
 pub fn Camera.fitted(self, scene: Box, frame: Box, max_zoom: F64) -> Camera {
   zoom = min(max_zoom, min(frame.width() / scene.width(), frame.height() / scene.height()))

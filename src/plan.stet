@@ -17,7 +17,7 @@ pub fn draw_plan(edit canvas: Canvas, performance: Performance, frame: Box) {
   radius = min(camera.east.x * metres_per_square * 0.44, 11)
 
   // Each path bows to its own left, so that a way back doesn't lie on the way out.
-  for flight in distinct_flights(dance) {
+  for flight in camera.visible_flights(distinct_flights(dance)) {
     from = camera.top_of(flight.from)
     to = camera.top_of(flight.to)
     bend = from.mix(to, 0.5)
@@ -28,7 +28,9 @@ pub fn draw_plan(edit canvas: Canvas, performance: Performance, frame: Box) {
     if radius > 6 { draw_arrowhead(edit canvas, tip, bend, pen) }
   }
 
-  for spot, landings in count_landings(dance) {
+  counts = count_landings(dance)
+  for spot in camera.visible_spots(dance.poles.keys()) {
+    landings = counts.get(spot) else panic("every pole has had a landing")
     center = camera.top_of(spot)
     color = if landings > 1 { reused_color } else { paper_color }
     canvas.group("pole", (edit inner) => inner.shape(oval(center, radius, radius), color, pencil))

@@ -28,11 +28,11 @@ pub fn draw_stage(edit canvas: Canvas, performance: Performance, frame: Box) {
   camera = view.fitted(scene, frame, max_pixels_per_metre)
 
   // What's far goes first, so that what's near covers it.
-  for spot in dance.poles.keys().sorted_by(spot => -spot.y) {
+  for spot in camera.visible_spots(dance.poles.keys()).sorted_by(spot => -spot.y) {
     draw_pole(edit canvas, camera.top_of(spot), pole_metres, camera.scale)
   }
 
-  flights = distinct_flights(dance)
+  flights = camera.visible_flights(distinct_flights(dance))
   measure_gaps(edit canvas, camera, flights)
   for flight in flights { draw_arc(edit canvas, camera, flight) }
   for instant in inked.sorted_by(instant => -instant.head.to.y) {

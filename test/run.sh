@@ -32,3 +32,9 @@ expect_text out '</svg>'
 
 expect_exit 2 "$PROGRAM" missing
 expect_text err 'no such file or folder'
+
+# A vast dance is scored exactly, and its drawing stays under 10 MB.
+printf 'repeat 200000 { leap 3 }\n' > in
+expect_exit 0 "$PROGRAM" in
+expect_text err 'on 400,002 poles'
+[ "$(wc -c < out)" -lt 10000000 ]
