@@ -60,7 +60,7 @@ pub fn Camera.along(self, flight: Flight, progress: F64) -> Point {
 }
 
 // A vast dance is drawn so small that many marks fall on the same pixel. These two keep one of
-// each, so that the file stays small enough to open.
+// each, so that the file stops growing with the dance.
 pub fn Camera.visible_spots(self, spots: [Spot]) -> List<Spot> {
   Map.of(spots, spot => (@pixel_of(spot), spot)).values()
 }

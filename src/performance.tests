@@ -35,3 +35,20 @@ test "the note says why a move is impossible" {
   expect note_on("turn left, turn left, leap 3")
     == "Beat 3: leap 3 would carry the head back over the tail, and turn the costume inside out."
 }
+
+test "the head dances the routine's moves in order, up to the refused one" (moves: List<Move>) {
+  performance = perform(parse(moves.map(move => move.words()).join("\n")))
+  danced = performance.dance.beats.filter_map(beat => beat.head_move)
+  expect danced == moves.first_items(danced.size)
+  expect performance.mishap?.move == moves.get(danced.size)
+  expect performance.dance.beats.filter_map(beat => beat.tail_move) == danced
+}
+
+const forest: [u8] = embed "../routines/forest.lion"
+const thrifty: [u8] = embed "../routines/thrifty.lion"
+
+test "the two sample routines fit the same daring onto 24 poles and onto 11" {
+  careless = score_of(forest.utf8_lossy())
+  expect careless == Score { leaps: 8, gaps: 8, metres: 12, poles: 24 }
+  expect score_of(thrifty.utf8_lossy()) == Score { ..careless, poles: 11 }
+}
