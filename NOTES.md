@@ -15,3 +15,16 @@
 4. The tail performs each move one beat after the head, and never skips one.
 5. A move is refused only if it's impossible. The dance ends there, and the margin says why.
 6. The score counts each leap once and each pole once, however often the pole is used.
+
+## Other rules
+- The costume's stretch is measured across the floor, from pole to pole. All poles are equally tall.
+- A leap is from 2 to 4,294,967,295 squares, and a repeat needs a count of at least 1 and something
+  to repeat. Anything else is a mistake in the text, and gives no drawing.
+- Words may be in either case. An empty routine draws the lion standing on its first two poles.
+- The same routine always gives the same file, and the drawing is never saved over the routine.
+- The stage shows up to five lions, at the boldest beats that have room. Longer leaps are bolder,
+  and a rear comes between a leap of 2 and a leap of 3. Up to three beats get a close-up.
+- Only the head's leaps are measured. A figure that has no room is left out.
+- The margin copies out 15 rows of the routine and 50 strokes of each tally, and says if there's more.
+- A refused leap of more than 6 squares is drawn as 6, but labelled with its true stretch.
+- In a vast dance, poles and arcs that fall on the same pixel are drawn once. The score is exact.
