@@ -27,4 +27,4 @@
 - Only the head's leaps are measured. A figure that has no room is left out.
 - The margin copies out 15 rows of the routine and 50 strokes of each tally, and says if there's more.
 - A refused leap of more than 6 squares is drawn as 6, but labelled with its true stretch.
-- In a vast dance, poles and arcs that fall on the same pixel are drawn once. The score is exact.
+- Past 10,000 poles or arcs, those that fall on the same pixel are drawn once. The score is exact.

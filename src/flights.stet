@@ -59,13 +59,17 @@ pub fn Camera.along(self, flight: Flight, progress: F64) -> Point {
     - point(0, flight.height(progress) * @scale)
 }
 
-// A vast dance is drawn so small that many marks fall on the same pixel. These two keep one of
-// each, so that the file stops growing with the dance.
+// Up to this many poles or flights, each is drawn, for anyone who zooms in. Beyond it, those that
+// fall on the same pixel are drawn once, so that the file stops growing with the dance.
+const most_drawn_in_full = 10_000
+
 pub fn Camera.visible_spots(self, spots: [Spot]) -> List<Spot> {
+  if spots.size <= most_drawn_in_full { return spots }
   Map.of(spots, spot => (@pixel_of(spot), spot)).values()
 }
 
 pub fn Camera.visible_flights(self, flights: [Flight]) -> List<Flight> {
+  if flights.size <= most_drawn_in_full { return flights }
   Map
     .of(flights, flight => ((flight.role, @pixel_of(flight.from), @pixel_of(flight.to)), flight))
     .values()

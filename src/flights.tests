@@ -21,9 +21,10 @@ test "a fitted camera keeps the scene inside the frame" {
   expect camera.top_of(Spot { x: 20, y: 0 }) == point(300, 50)
 }
 
-test "only poles that share a pixel are drawn as one" {
-  spots = List.filled_by(100, x => Spot { x, y: 0 })
+test "only poles that share a pixel are drawn as one, and only in a vast dance" {
+  spots = List.filled_by(10_002, x => Spot { x, y: 0 })
   camera = Camera.oblique(:right)
-  expect camera.visible_spots(spots).size == 50
+  expect camera.visible_spots(spots).size == 5001
+  expect camera.visible_spots(spots[..10_000]).size == 10_000
   expect Camera { ..camera, east: point(2, 0) }.visible_spots(spots) == spots
 }

@@ -51,3 +51,8 @@ test "any routine's sheet shows as many poles as it scores" (spoken: List<Spoken
   expect stage.contains("class='refused'") == (performance.mishap is not none)
   expect svg.contains("class='note'") == (performance.mishap is not none)
 }
+
+test "poles less than a pixel apart are all on the plan" {
+  svg = sheet_of("repeat 69 \{ turn right, leap 4, turn left } step")
+  expect part_of(svg, "plan", "margin").count("class='pole'") == 142
+}
