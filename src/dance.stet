@@ -1,6 +1,6 @@
 // The two dancers, beat by beat, and the poles that rise under them. Only this module can change a
 // Dance, so its claims hold for every dance that's drawn.
-import ./floor { Heading, Spot }
+import ./floor { Heading, Spot, turned }
 import ./moves { Dancer, Move, Role }
 
 pub const costume_squares = 5
@@ -86,6 +86,46 @@ fn find_fault(head: Spot, tail: Spot, spine: Heading) -> Fault? {
   if length_squared > costume_squares * costume_squares { :overstretched } else { none }
 }
 
+// What stops the head from performing the move on the beat after `before`.
+pub spec fn refusal_of(before: Beat, move: Move) -> Refusal? {
+  landing = before.head.after(move, :head).spot
+  tail = moved(before.tail, before.head_move, :tail).spot
+  fault = try find_fault(landing, tail, before.head.spine)
+  Refusal { fault, landing, tail }
+}
+
+// Only a leap can be impossible. The longest is 3 ahead or 4 sideways, and there's none backward.
+pub spec fn is_possible(head: Dancer, move: Move) -> Bool {
+  :leap(squares) = move else return true
+  is_sideways =
+    head.facing == turned(head.spine, :left) or head.facing == turned(head.spine, :right)
+  (head.facing == head.spine and squares <= 3) or (is_sideways and squares <= 4)
+}
+
+proof fn only_long_or_backward_leaps_fail(head: Dancer, tail: Dancer, move: Move) {
+  require is_straight(head, tail)
+  claim (find_fault(head.after(move, :head).spot, tail.spot, head.spine) is none)
+    == is_possible(head, move)
+
+  landing = head.after(move, :head).spot
+  dx = landing.x - tail.spot.x
+  dy = landing.y - tail.spot.y
+  within_five(dx, dy)
+  prove (find_fault(landing, tail.spot, head.spine) is none) == is_possible(head, move) by {
+    cases head.spine
+    cases head.facing
+  }
+}
+
+// The same circle without its squares, which the prover finds much easier.
+proof fn within_five(dx: Int, dy: Int) {
+  claim (dx * dx + dy * dy <= 25)
+    == (-5 <= dx <= 5 and dy == 0
+      or -5 <= dy <= 5 and dx == 0
+      or -4 <= dx <= 4 and -3 <= dy <= 3
+      or -3 <= dx <= 3 and -4 <= dy <= 4)
+}
+
 // The lion stands facing east, with a square's space between its two poles.
 pub fn Dance.new() -> Dance {
   head = Dancer { spot: Spot { x: 2, y: 0 }, facing: :east, spine: :east }
@@ -101,8 +141,10 @@ pub fn Dance.last_beat(self) -> Beat { @beats[@beats.size - 1] }
 // Adds a beat on which the head performs the move, or else says why it can't and changes nothing.
 pub fn Dance.perform(edit self, move: Move) -> Refusal? {
   spec before = (old self).last_beat()
-  spec landing = before.head.after(move, :head).spot
-  claim result?.fault == find_fault(landing, old @next_tail.spot, before.head.spine)
+  claim result == refusal_of(before, move)
+
+  // Whatever `find_fault` says, the lion can do all that README.md promises, and no more.
+  claim (result is none) == is_possible(before.head, move)
   claim if result is none {
     @beats == old @beats + [@last_beat()] and @last_beat().head_move == move
   } else {
@@ -112,6 +154,7 @@ pub fn Dance.perform(edit self, move: Move) -> Refusal? {
   last = @last_beat()
   head = last.head.after(move, :head)
   tail = @next_tail
+  proof only_long_or_backward_leaps_fail(last.head, tail, move)
   if find_fault(head.spot, tail.spot, last.head.spine) is some(fault) {
     return Refusal { fault, landing: head.spot, tail: tail.spot }
   }

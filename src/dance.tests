@@ -35,6 +35,13 @@ test "backward, the lion can step but not leap" {
   expect fault_of([:turn(:left), :turn(:left), :leap(3)]) == :inside_out
 }
 
+test "a refusal says where the head would have landed, and where the tail would have been" {
+  var dance = Dance.new()
+  expect dance.perform(:leap(3)) is none
+  expect dance.perform(:leap(4))
+    == Refusal { fault: :overstretched, landing: Spot { x: 9, y: 0 }, tail: Spot { x: 3, y: 0 } }
+}
+
 test "a refused move leaves the dance as if the routine had ended before it" {
   expect dance_of([:step, :leap(9), :step]).0 == dance_of([:step]).0
 }
