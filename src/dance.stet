@@ -24,6 +24,7 @@ pub type Dance {
   next_tail: Dancer,                    // where the tail will be after the head's latest move
 }
   claim @beats.size > 0
+  claim @beats[0].head_move is none and @beats[0].tail_move is none
 
   // Every landing has a pole by then, and every pole has had a landing.
   claim every at, beat in @beats {

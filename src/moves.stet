@@ -22,6 +22,14 @@ pub table Role | reach: Int {
 pub data Dancer { spot: Spot, facing: Heading, spine: Heading }
 
 pub fn Dancer.after(self, move: Move, role: Role) -> Dancer {
+  // A wheel leaves the lion's middle where it was, and other moves carry it straight ahead.
+  spec ahead = squares_ahead(move)
+  claim middle_x(result, role) == middle_x(self, role) + ahead * @facing.dx
+  claim middle_y(result, role) == middle_y(self, role) + ahead * @facing.dy
+  claim result.facing
+    == if move is :turn(side) | :wheel(side) { turned(@facing, side) } else { @facing }
+  claim result.spine == if move is :wheel(side) { turned(@spine, side) } else { @spine }
+
   match move {
     :step => Dancer { ..self, spot: @spot.toward(@facing, 1) }
     :leap(squares) => Dancer { ..self, spot: @spot.toward(@facing, squares) }
@@ -33,6 +41,23 @@ pub fn Dancer.after(self, move: Move, role: Role) -> Dancer {
     }
     :rear => self
   }
+}
+
+spec fn squares_ahead(move: Move) -> Int {
+  match move {
+    :step => 1
+    :leap(squares) => squares
+    :turn(_) | :wheel(_) | :rear => 0
+  }
+}
+
+// The head stands a square in front of the lion's middle, and the tail a square behind it.
+spec fn middle_x(dancer: Dancer, role: Role) -> Int {
+  if role is :head { dancer.spot.x - dancer.spine.dx } else { dancer.spot.x + dancer.spine.dx }
+}
+
+spec fn middle_y(dancer: Dancer, role: Role) -> Int {
+  if role is :head { dancer.spot.y - dancer.spine.dy } else { dancer.spot.y + dancer.spine.dy }
 }
 
 // The move as it's written in a routine.
