@@ -30,31 +30,43 @@ fn report(exit_code: u8, message: Str) -> u8 {
   io.report(exit_code, "poles: {system.unquoted_line(message)}")
 }
 
-fn would_overwrite_routine(options: Options) -> Bool {
-  options.routine?.path() is some(input)
-    and options.out?.path() is some(output)
-    and io.is_same_file(input, output)
+// The routine as it was read, and the file that holds it, unless it came through a pipe.
+data Source { bytes: List<u8>, file: io.Stat? }
+
+fn read_source(path: Path?) -> Source {
+  if path is some(named) {
+    return Source { bytes: io.reader(named).read_all(), file: io.stat(named) }
+  }
+
+  redirected = io.open_stdin() else return Source { bytes: io.read_stdin(), file: none }
+  Source { bytes: redirected.read_all(), file: redirected.stat() }
+}
+
+fn would_overwrite(source: Source, out: Path?) -> Bool {
+  source.file is some(input)
+    and out is some(path)
+    and io.stat(path) is some(output)
+    and input.is_same_file(output)
 }
 
 fn main() -> u8 {
   options = cli.read<Options>("poles") catch e { return cli.report(e) }
-  bytes = io.reader_or_stdin(options.routine?.path()).read_all() catch e {
-    return report(bad_input, "{e}")
-  }
+  source = read_source(options.routine?.path()) catch e { return report(bad_input, "{e}") }
 
-  text = bytes.utf8() else return report(bad_input, "the routine isn't UTF-8 text")
+  text = source.bytes.utf8() else return report(bad_input, "the routine isn't UTF-8 text")
   parsed = routine.parse(text) catch e {
     return report(bad_input, "line {e.line}, column {e.column}: {e.message}")
   }
 
-  is_same = would_overwrite_routine(options) catch e { return report(lost_output, "{e}") }
+  out = options.out?.path()
+  is_same = would_overwrite(source, out) catch e { return report(lost_output, "{e}") }
   if is_same {
     return report(bad_input, "the drawing would overwrite the routine")
   }
 
   performance = perform(parsed)
   svg = draw_sheet(performance)
-  io.save_or_print(options.out?.path(), add => add(svg)) catch e {
+  io.save_or_print(out, add => add(svg)) catch e {
     return report(lost_output, "the drawing wasn't written: {e}")
   }
 

@@ -26,6 +26,22 @@ expect_text err '3 leaps over 3 different gaps, 3.0 m in all, on 5 poles'
 expect_exit 0 "$PROGRAM" < in
 cmp out sheet.svg
 
+# The drawing never replaces the routine, whichever way that's named.
+cp in before
+ln -s in link
+expect_exit 2 "$PROGRAM" -o in < in
+expect_text err 'the drawing would overwrite the routine'
+expect_exit 2 "$PROGRAM" - -o link < in
+expect_exit 2 "$PROGRAM" in -o link
+expect_exit 2 "$PROGRAM" link -o ./in
+cmp in before
+
+# Any other file is replaced, and a routine may come through a pipe.
+expect_exit 0 "$PROGRAM" -o before < in
+cmp before sheet.svg
+cat in | expect_exit 0 "$PROGRAM"
+cmp out sheet.svg
+
 printf 'leap 4\n' > in
 expect_exit 1 "$PROGRAM" in
 expect_text out '</svg>'
