@@ -4,19 +4,19 @@ fn score_of(text: Str) -> Score { perform(parse(text)).score }
 fn note_on(text: Str) -> Text? { perform(parse(text)).mishap?.explanation() }
 
 test "leaps of two reuse the head's poles, and leaps of three don't" {
-  expect score_of("repeat 5 \{ leap 2 }") == Score { leaps: 5, gaps: 5, metres: 5, poles: 7 }
-  expect score_of("repeat 5 \{ leap 3 }") == Score { leaps: 5, gaps: 5, metres: 7.5, poles: 12 }
+  expect score_of("repeat 5 \{ leap 2 }") == Score { leaps: 5, gaps: 5, squares: 10, poles: 7 }
+  expect score_of("repeat 5 \{ leap 3 }") == Score { leaps: 5, gaps: 5, squares: 15, poles: 12 }
 }
 
 test "a gap counts once, whichever way it's leapt" {
   expect score_of("turn left repeat 9 \{ leap 4, turn left, turn left }")
-    == Score { leaps: 9, gaps: 1, metres: 18, poles: 4 }
+    == Score { leaps: 9, gaps: 1, squares: 36, poles: 4 }
 }
 
 test "only leaps count as leaps" {
-  expect score_of("") == Score { leaps: 0, gaps: 0, metres: 0, poles: 2 }
+  expect score_of("") == Score { leaps: 0, gaps: 0, squares: 0, poles: 2 }
   expect score_of("rear, wheel left, turn right, step")
-    == Score { leaps: 0, gaps: 0, metres: 0, poles: 6 }
+    == Score { leaps: 0, gaps: 0, squares: 0, poles: 6 }
 }
 
 test "an impossible move ends the dance, and scores nothing" {
@@ -49,6 +49,6 @@ const thrifty: [u8] = embed "../routines/thrifty.lion"
 
 test "the two sample routines fit the same daring onto 24 poles and onto 11" {
   careless = score_of(forest.utf8_lossy())
-  expect careless == Score { leaps: 8, gaps: 8, metres: 12, poles: 24 }
+  expect careless == Score { leaps: 8, gaps: 8, squares: 24, poles: 24 }
   expect score_of(thrifty.utf8_lossy()) == Score { ..careless, poles: 11 }
 }
