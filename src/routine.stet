@@ -21,6 +21,46 @@ pub data Cue { word: Word, line: Int }
 
 // Each `repeat` has an `end`, with at least one move between them.
 pub type Routine { pub readonly cues: List<Cue> }
+  claim depth(@cues) == 0
+
+// How many repeats are open after these cues.
+spec fn depth(cues: [Cue]) -> Int {
+  cues.count(cue => cue.word is :repeat(_)) - cues.count(cue => cue.word is :end)
+}
+
+// What the routine means: its moves with every repeat written out, each with its cue's position.
+pub spec fn Routine.written_out(self) -> [(Move, Int)] { block_from(@cues, 0) }
+
+// The moves from `at` to the end of the repeat that it's in, or else of the routine.
+spec fn block_from(cues: [Cue], at: Int) -> [(Move, Int)] {
+  decreases cues.size - at
+
+  if not 0 <= at < cues.size { return [] }
+  match cues[at].word {
+    :move(move) => [(move, at)] + block_from(cues, at + 1)
+    :repeat(count) =>
+      times(block_from(cues, at + 1), count) + block_from(cues, after_block(cues, at + 1))
+    :end => []
+  }
+}
+
+// The position after the `end` of the repeat that `at` is in.
+spec fn after_block(cues: [Cue], at: Int) -> Int {
+  decreases cues.size - at
+  claim result >= at
+  claim if at <= cues.size { result <= cues.size }
+
+  if not 0 <= at < cues.size { return at }
+  match cues[at].word {
+    :move(_) => after_block(cues, at + 1)
+    :repeat(_) => after_block(cues, after_block(cues, at + 1))
+    :end => at + 1
+  }
+}
+
+spec fn times(moves: [(Move, Int)], count: Int) -> [(Move, Int)] {
+  if count <= 0 { [] } else { moves + times(moves, count - 1) }
+}
 
 const default_leap = 2
 const word_ends = ascii_set(" \t\r\n,\{}#")
@@ -64,6 +104,8 @@ pub fn parse(text: Str) -> Routine {
   var input = scan.new(source, scan.Comments { line: "#" })
   var cues = List<Cue>(), open_repeats = List<Size>()
   loop {
+    invariant open_repeats.size == depth(cues)
+
     (token, start) = next_token(edit input)
     if token.is_empty() { break }
 
@@ -105,13 +147,61 @@ type Repetition { first_cue: Size, rounds_left: Int }
 // Repeats are unrolled as they're played, so a dance that stops early costs only the part it
 // danced.
 pub type Player { routine: read Routine, next_cue: Size, repetitions: List<Repetition> }
+  claim is_as_deep(@routine.cues, @next_cue, @repetitions)
+  claim is_inside(@routine.cues, @next_cue, @repetitions)
 
-pub fn Routine.play(self) -> Player { Player { routine: self, next_cue: 0, repetitions: [] } }
+// There's one repetition for each open repeat, and so none is left when the cues run out.
+spec fn is_as_deep(cues: [Cue], at: Int, repetitions: [Repetition]) -> Bool {
+  0 <= at <= cues.size
+    and depth(cues[..at]) == repetitions.size
+    and every outer, repetition in repetitions {
+      repetition.first_cue <= cues.size and depth(cues[..repetition.first_cue]) == outer + 1
+    }
+}
+
+// The repetitions are those of the repeats that `at` is inside, with the innermost last.
+spec fn is_inside(cues: [Cue], at: Int, repetitions: [Repetition]) -> Bool {
+  decreases repetitions.size
+
+  inner = repetitions.last() else return true
+  outer = repetitions[..repetitions.size - 1]
+  after_block(cues, inner.first_cue) == after_block(cues, at)
+    and is_inside(cues, after_block(cues, at), outer)
+}
+
+spec fn moves_left(cues: [Cue], at: Int, repetitions: [Repetition]) -> [(Move, Int)] {
+  decreases repetitions.size
+
+  inner = repetitions.last() else return block_from(cues, at)
+  block_from(cues, at)
+    + times(block_from(cues, inner.first_cue), inner.rounds_left - 1)
+    + moves_left(cues, after_block(cues, at), repetitions[..repetitions.size - 1])
+}
+
+pub spec fn Player.remaining(self) -> [(Move, Int)] {
+  moves_left(@routine.cues, @next_cue, @repetitions)
+}
+
+pub fn Routine.play(self) -> Player {
+  claim result.remaining() == @written_out()
+
+  Player { routine: self, next_cue: 0, repetitions: [] }
+}
 
 // Gives each move with the position of its cue.
 pub Player is Iterator {
   fn next(edit self) -> (Move, Size)? {
+    claim if result is some(item) {
+      (old self).remaining() == [item] + @remaining()
+    } else {
+      (old self).remaining().size == 0
+    }
+
     loop {
+      invariant @remaining() == (old self).remaining()
+      invariant is_as_deep(@routine.cues, @next_cue, @repetitions)
+      invariant is_inside(@routine.cues, @next_cue, @repetitions)
+
       at = @next_cue
       cue = try @routine.cues.get(at)
       @next_cue += 1
