@@ -169,7 +169,12 @@ pub fn Dance.perform(edit self, move: Move) -> Refusal? {
 // The head holds still for a beat, if the tail has a move left to perform.
 pub fn Dance.finish(edit self) {
   claim @last_beat().head_move is none
-  claim @beats == old @beats or @beats == old @beats + [@last_beat()]
+  claim @beats
+    == if (old self).last_beat().head_move is none {
+      old @beats
+    } else {
+      old @beats + [@last_beat()]
+    }
 
   last = @last_beat()
   if last.head_move is none { return }
