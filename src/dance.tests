@@ -1,4 +1,4 @@
-import ./floor { Side }
+import ./model { Sample, model }
 
 // Performs the moves until one is refused.
 fn dance_of(routine: [Move]) -> (Dance, Fault?) {
@@ -46,63 +46,17 @@ test "a refused move leaves the dance as if the routine had ended before it" {
   expect dance_of([:step, :leap(9), :step]).0 == dance_of([:step]).0
 }
 
-// The model moves the whole lion at once, with directions as pairs of numbers. The lag is then a
-// matter of reading the tail's track one place behind the head's.
-type Pair = (Int, Int)
-data Tracks { head: List<Pair>, tail: List<Pair>, fault: Fault? }
-
-fn rotated(pair: Pair, side: Side) -> Pair {
-  if side == :left { (-pair.1, pair.0) } else { (pair.1, -pair.0) }
-}
-
-fn model(routine: [Move]) -> Tracks {
-  var middle = (1, 0), facing = (1, 0), spine = (1, 0)
-  var tracks = Tracks { head: [(2, 0)], tail: [(0, 0)], fault: none }
-  for move in routine {
-    is_backward = facing == (-spine.0, -spine.1)
-    squares = match move {
-      :step => 1
-      :leap(n) => Int(n)
-      else => 0
-    }
-
-    middle = (middle.0 + facing.0 * squares, middle.1 + facing.1 * squares)
-    if move is :turn(side) | :wheel(side) { facing = rotated(facing, side) }
-    if move is :wheel(side) { spine = rotated(spine, side) }
-
-    head = (middle.0 + spine.0, middle.1 + spine.1)
-    tail = tracks.tail[tracks.tail.size - 1]
-    tracks.fault = if head == tail {
-      :shared_pole
-    } else if is_backward and squares > 2 {
-      :inside_out
-    } else if F64(head.0 - tail.0).hypot(F64(head.1 - tail.1)) * 0.5 > 2.5 {
-      :overstretched
-    } else {
-      none
-    }
-
-    if tracks.fault is not none { break }
-    tracks.head.push(head)
-    tracks.tail.push((middle.0 - spine.0, middle.1 - spine.1))
-  }
-
-  tracks
-}
-
 fn expect_as_modeled(routine: [Move]) {
   (dance, fault) = dance_of(routine)
   tracks = model(routine)
-  count = tracks.head.size
-  expect fault == tracks.fault
-  expect dance.beats.size == if count == 1 { 1 } else { count + 1 }
+  expect fault == tracks.stop?.fault
+  expect dance.beats.size == tracks.last_beat() + 1
   for at, beat in dance.beats {
-    expect (beat.head.spot.x, beat.head.spot.y) == tracks.head[min(at, count - 1)]
-    expect (beat.tail.spot.x, beat.tail.spot.y) == tracks.tail[max(at - 1, 0)]
+    expect beat.head.spot == tracks.hop(:head, at).to
+    expect beat.tail.spot == tracks.hop(:tail, at).to
   }
 
-  expect Set.of(dance.poles.keys().map(spot => (spot.x, spot.y)))
-    == Set.of(tracks.head + tracks.tail)
+  expect Set.of(dance.poles.keys()) == Set.of(tracks.poles())
 }
 
 const repertoire: List<Move> = [
@@ -129,3 +83,7 @@ test "every routine of four moves matches the model" {
 }
 
 test "longer routines match the model" (routine: List<Move>) { expect_as_modeled(routine) }
+
+test "routines that go a long way before they stop match the model" (sample: Sample) {
+  expect_as_modeled(sample.moves())
+}

@@ -1,3 +1,4 @@
+import ./model { Sample, gallery, model, text_of }
 import ./routine { parse }
 
 fn score_of(text: Str) -> Score { perform(parse(text)).score }
@@ -42,6 +43,26 @@ test "the head dances the routine's moves in order, up to the refused one" (move
   expect danced == moves.first_items(danced.size)
   expect performance.mishap?.move == moves.get(danced.size)
   expect performance.dance.beats.filter_map(beat => beat.tail_move) == danced
+}
+
+fn expect_as_modeled(moves: [Move]) {
+  performance = perform(parse(text_of(moves)))
+  tracks = model(moves)
+  expect performance.score == tracks.score()
+  expect performance.mishap == tracks.stop.map(stop => Mishap {
+    refusal: Refusal { fault: stop.fault, landing: stop.landing, tail: stop.tail },
+    move: stop.move,
+    beat: tracks.danced.size + 1,
+    cue: tracks.danced.size,
+  })
+}
+
+test "the score and the mishap match the model's" (sample: Sample) {
+  expect_as_modeled(sample.moves())
+}
+
+test "the gallery's scores and mishaps match the model's" {
+  for moves in gallery() { expect_as_modeled(moves) }
 }
 
 const forest: [u8] = embed "../routines/forest.lion"
