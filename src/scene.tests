@@ -1,0 +1,97 @@
+// Compares a picture's marks with the model. The program's camera isn't trusted, so a test works
+// out the view from the poles that were drawn, and then asks that the other marks agree with it.
+import ./canvas { Box, Point, point }
+import ./floor { Spot }
+import ./model { Hop, metres_between }
+import ./moves { Role }
+import ./viewer { Axes, Mark, is_near }
+
+// A way of putting the floor on the page.
+pub data View { axes: Axes }
+
+pub fn View.top_of(self, spot: Spot) -> Point { @axes.at(point(F64(spot.x), F64(spot.y))) }
+
+// Of the views whose east and north go in one of these pairs of directions, those that have one of
+// `tops` at each spot, and none left over. Poles in a row fit more than one.
+pub fn views_fitting(tops: [Point], spots: [Spot], directions: [(Point, Point)]) -> List<View> {
+  drawn = Box.around(tops)
+  directions.filter_map(((east, north)) => {
+    floor = Box.around(spots.map(spot => east * F64(spot.x) + north * F64(spot.y)))
+    zoom = (drawn.width() + drawn.height()) / (floor.width() + floor.height())
+    view = View {
+      axes: Axes {
+        origin: drawn.center() - floor.center() * zoom,
+        x: east * zoom,
+        y: north * zoom,
+      },
+    }
+
+    fits = tops.size == spots.size
+      and spots.all(spot => tops.any(top => is_near(top, view.top_of(spot))))
+    if fits { view } else { none }
+  })
+}
+
+// Drops the views that the marks don't agree with, and fails the test if that was all of them.
+pub fn narrow(edit views: List<View>, what: Str, agrees: fn(View) -> Bool) {
+  views.retain(agrees)
+  if views.is_empty() { panic("misplaced: {what}") }
+}
+
+// The middle of each pole's plate.
+pub fn plates_in(picture: Mark) -> List<Point> {
+  picture.groups("pole").map(pole => pole.paths()[3].center())
+}
+
+// The key on the sheet gives the head a solid line, and the tail a dashed one.
+pub fn role_of(line: Mark) -> Role {
+  if line.get("stroke-dasharray") == "none" { :head } else { :tail }
+}
+
+pub data Arc { role: Role, from: Point, peak: Point, to: Point }
+
+pub fn arcs_in(picture: Mark) -> List<Arc> {
+  picture.groups("arc").map(group => {
+    [line, _, arrowhead] = group.paths() else panic("an arc is drawn twice over, with an arrowhead")
+    points = line.points()
+    arc = Arc {
+      role: role_of(line),
+      from: points[0],
+      peak: points[points.size / 2],
+      to: line.end(),
+    }
+
+    expect is_near(arrowhead.points()[1], arc.to)
+    expect arc.peak.y < arc.from.mix(arc.to, 0.5).y
+    arc
+  })
+}
+
+fn View.is_arc_of(self, arc: Arc, hop: Hop) -> Bool {
+  arc.role == hop.role and is_near(arc.from, @top_of(hop.from)) and is_near(arc.to, @top_of(hop.to))
+}
+
+// Each hop has an arc, and each arc has a hop.
+pub fn View.has_arcs(self, arcs: [Arc], hops: [Hop]) -> Bool {
+  hops.all(hop => arcs.any(arc => @is_arc_of(arc, hop)))
+    and arcs.all(arc => hops.any(hop => @is_arc_of(arc, hop)))
+}
+
+// The line goes from below one spot to as far below the other, and its figure is at its middle.
+pub fn View.spans(self, measurement: Mark, from: Spot, to: Spot) -> Bool {
+  line = measurement.paths()[0]
+  drop = point(0, line.start().y - @top_of(from).y)
+  drop.y > 0
+    and is_near(line.start(), @top_of(from) + drop)
+    and is_near(line.end(), @top_of(to) + drop)
+    and (measurement.writings()[0].place() - line.center()).length() < 70
+}
+
+pub fn reads_as(measurement: Mark, from: Spot, to: Spot) -> Bool {
+  measurement.writings().map(figure => figure.text())
+    == ["{metres_between(from, to).to_fixed(1)} m"]
+}
+
+pub fn View.measures(self, measurement: Mark, hop: Hop) -> Bool {
+  @spans(measurement, hop.from, hop.to) and reads_as(measurement, hop.from, hop.to)
+}

@@ -1,0 +1,60 @@
+import ./model { Sample, gallery, model }
+import ./moves { Move }
+import ./scene { arcs_in, narrow, plates_in, views_fitting }
+import ./viewer { Mark, is_near, sheet_for, sheet_of }
+
+// North goes up the page, and leans to either side.
+const oblique: List<(Point, Point)> = [
+  (point(1, 0), point(0.58, -0.36)),
+  (point(1, 0), point(-0.58, -0.36)),
+]
+
+fn expect_true_stage(moves: [Move]) {
+  stage = sheet_for(moves).group("stage")
+  tracks = model(moves)
+  var views = views_fitting(plates_in(stage), tracks.poles(), oblique)
+  expect not views.is_empty()
+  expect_upright_poles(stage)
+
+  arcs = arcs_in(stage)
+  narrow(edit views, "an arc", view => view.has_arcs(arcs, tracks.flown()))
+
+  leaps = tracks.leaps()
+  measurements = stage.groups("measurement")
+  expect measurements.size <= tracks.score().gaps
+  narrow(
+    edit views,
+    "a measurement",
+    view => measurements.all(gap => leaps.any(leap => view.measures(gap, leap))),
+  )
+}
+
+// All the poles are equally tall, and the far ones are drawn first.
+fn expect_upright_poles(stage: Mark) {
+  plates = plates_in(stage)
+  bases = stage.paths().map(base => base.center())
+  height = point(0, bases[0].y - plates[0].y)
+  expect height.y > 0 and bases.size == plates.size
+  expect plates.map(plate => plate.y).is_sorted()
+  for at, pole in stage.groups("pole") {
+    shaft = pole.paths()[0].points()
+    expect is_near(bases[at], plates[at] + height)
+    expect is_near(shaft[1].mix(shaft[2], 0.5), plates[at])
+    expect is_near(shaft[0].mix(shaft[3], 0.5), bases[at])
+  }
+}
+
+test "the stage's marks are where the dance put them" (sample: Sample) {
+  expect_true_stage(sample.moves())
+}
+
+test "the gallery's stages have their marks where the dance put them" {
+  for moves in gallery() { expect_true_stage(moves) }
+}
+
+test "each gap that the head leaps is measured once, if there's room" {
+  stage =
+    sheet_of("leap 2, step, leap 3, turn left, leap 4, turn left, turn left, leap 4").group("stage")
+  expect stage.groups("measurement").map(gap => gap.writings()[0].text())
+    == ["1.0 m", "1.5 m", "2.0 m"]
+}
