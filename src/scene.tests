@@ -1,10 +1,11 @@
 // Compares a picture's marks with the model. The program's camera isn't trusted, so a test works
 // out the view from the poles that were drawn, and then asks that the other marks agree with it.
+import ./athlete { Stance, pose_for }
 import ./canvas { Box, Point, point }
 import ./floor { Spot }
 import ./model { Hop, metres_between }
-import ./moves { Role }
-import ./viewer { Axes, Mark, is_near }
+import ./moves { Move, Role }
+import ./viewer { Axes, Mark, is_near, is_red }
 
 // A way of putting the floor on the page.
 pub data View { axes: Axes }
@@ -94,4 +95,49 @@ pub fn reads_as(measurement: Mark, from: Spot, to: Spot) -> Bool {
 
 pub fn View.measures(self, measurement: Mark, hop: Hop) -> Bool {
   @spans(measurement, hop.from, hop.to) and reads_as(measurement, hop.from, hop.to)
+}
+
+table stance_in(move: Move?) -> Stance {
+  some(:leap(_))                 => :flying
+  some(:rear)                    => :rearing
+  some(:step) or some(:wheel(_)) => :striding
+  else                           => :poised
+}
+
+// A dancer is on the pole's plate, or else at the top of the arc, and in the move's pose.
+fn View.shows_dancer(self, athlete: Mark, hop: Hop, arcs: [Arc]) -> Bool {
+  is_in_place = if hop.from == hop.to {
+    is_near(athlete.place(), @top_of(hop.to))
+  } else {
+    arcs.any(arc => @is_arc_of(arc, hop) and is_near(athlete.place(), arc.peak))
+  }
+
+  face = pose_for(hop.role, stance_in(hop.move)).face
+  is_in_place and is_near(athlete.group("face").place(), athlete.axes.at(face))
+}
+
+pub fn View.shows_lion(self, lion: Mark, head: Hop, tail: Hop, arcs: [Arc]) -> Bool {
+  [tail_dancer, head_dancer] = lion.groups("athlete") else return false
+  hand = head_dancer.axes.at(pose_for(:head, stance_in(head.move)).arm.end)
+  centimetre = lion.axes.y.length()
+  @shows_dancer(head_dancer, head, arcs)
+    and @shows_dancer(tail_dancer, tail, arcs)
+    and (lion.group("lion-head").place() - hand).length() < 50 * centimetre
+}
+
+// Where the cross belongs. A leap of more than 6 squares is drawn as 6.
+pub fn crossed_spot(from: Spot, landing: Spot) -> Spot {
+  Spot {
+    x: from.x + (landing.x - from.x).clamp(-6, 6),
+    y: from.y + (landing.y - from.y).clamp(-6, 6),
+  }
+}
+
+// A red arc leaves the head's pole, and ends at a red cross.
+pub fn View.shows_refusal(self, refused: Mark, from: Spot, landing: Spot) -> Bool {
+  [arc, one_arm, other_arm] = refused.paths() else return false
+  cross = @top_of(crossed_spot(from, landing))
+  refused.paths().all(is_red)
+    and is_near(arc.start(), @top_of(from))
+    and [arc.end(), one_arm.center(), other_arm.center()].all(place => is_near(place, cross))
 }

@@ -27,6 +27,35 @@ fn expect_true_stage(moves: [Move]) {
     "a measurement",
     view => measurements.all(gap => leaps.any(leap => view.measures(gap, leap))),
   )
+
+  // Each lion is followed by its label, which is the only writing that's not in a group.
+  lions = stage.groups("lion")
+  labels = stage.writings()
+  expect 1 <= lions.size <= 5 and labels.size == lions.size
+  for at, lion in lions {
+    beat = labels[at].text().trim_prefix("beat ").to_int() else panic("the label names no beat")
+    expect 0 <= beat <= tracks.last_beat()
+    narrow(
+      edit views,
+      "the lion of beat {beat}",
+      view => view.shows_lion(lion, tracks.hop(:head, beat), tracks.hop(:tail, beat), arcs),
+    )
+
+    horn = lion.group("lion-head").axes.at(point(19, -73))
+    expect labels[at].place().y < horn.y and (labels[at].place() - horn).length() < 100
+  }
+
+  stop = tracks.stop else {
+    expect stage.groups("refused").is_empty()
+    return
+  }
+
+  head = tracks.hop(:head, tracks.last_beat()).to
+  narrow(
+    edit views,
+    "the cross",
+    view => view.shows_refusal(stage.group("refused"), head, stop.landing),
+  )
 }
 
 // All the poles are equally tall, and the far ones are drawn first.

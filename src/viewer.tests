@@ -107,6 +107,8 @@ pub fn Mark.end(self) -> Point { @points().last() else panic("the path is empty"
 // The middle of an oval or of a straight line.
 pub fn Mark.center(self) -> Point { @points()[0].mix(@points()[1], 0.5) }
 
+pub fn is_red(mark: Mark) -> Bool { mark.get("stroke") == "#d2202a" }
+
 // The SVG rounds to a tenth of a pixel, and a square of the floor is many pixels wide.
 pub fn is_near(a: Point, b: Point) -> Bool { (a - b).length() < 1 }
 
