@@ -1,6 +1,10 @@
 import ./floor { Spot }
+import ./model { Hop, Sample, Stop, Tracks, gallery, metres_between, model }
+import ./moves { Move }
 import ./performance { perform }
 import ./routine { parse }
+import ./scene { View, arcs_in, crossed_spot, narrow, plates_in, reads_as, role_of, views_fitting }
+import ./viewer { Mark, is_red, sheet_for }
 
 fn studied_beats(text: Str) -> List<Int> {
   boldest_of_each_kind(distinct_instants(perform(parse(text)).dance), 3)
@@ -23,4 +27,92 @@ test "a side view has the leap go right, and the head to the right of the tail" 
   origin = Spot { x: 0, y: 0 }
   expect view.top_of(origin.toward(across, 2)) == point(1, 0)
   expect view.top_of(origin.toward(spine, 2)).x > 0.5
+}
+
+// From any side of the floor, with the far side up the page and leaning either way.
+fn side_views_of(study: Mark, hops: [Hop]) -> List<View> {
+  var directions = List<(Point, Point)>()
+  for away in [point(0.58, -0.24), point(-0.58, -0.24)] {
+    right = point(1, 0)
+    directions.extend([(right, away), (-away, right), (-right, -away), (away, -right)])
+  }
+
+  spots = Set.of(hops.flat_map(hop => [hop.from, hop.to])).keys()
+  views = views_fitting(plates_in(study), spots, directions)
+  expect not views.is_empty()
+  views
+}
+
+fn captions_of(study: Mark) -> List<Text> { study.writings().map(caption => caption.text()) }
+
+fn expect_true_study(study: Mark, tracks: Tracks) {
+  captions = captions_of(study)
+  beat =
+    captions[0].trim_prefix("beat ").cut(',').0.to_int() else panic("the caption names no beat")
+  head = tracks.hop(:head, beat)
+  tail = tracks.hop(:tail, beat)
+  words = [head, tail].map(hop => hop.move?.words() else "holds still")
+  expect 0 <= beat <= tracks.last_beat()
+  expect captions == ["beat {beat}, head: {words[0]}", "tail: {words[1]}"]
+  expect study.groups("refused").is_empty()
+
+  var views = side_views_of(study, [head, tail])
+  arcs = arcs_in(study)
+  narrow(
+    edit views,
+    "an arc",
+    view => view.has_arcs(arcs, [head, tail].filter(hop => hop.from != hop.to)),
+  )
+  narrow(edit views, "the lion", view => view.shows_lion(study.group("lion"), head, tail, arcs))
+  if head.move is some(:leap(_)) {
+    narrow(edit views, "the measurement", view => view.measures(study.group("measurement"), head))
+  } else {
+    expect study.groups("measurement").is_empty()
+  }
+}
+
+fn expect_true_stop(study: Mark, tracks: Tracks, stop: Stop) {
+  head = tracks.hop(:head, tracks.last_beat() + 1)
+  tail = tracks.hop(:tail, tracks.last_beat() + 1)
+  expect captions_of(study)
+    == ["beat {tracks.danced.size + 1}: no {stop.move.words()}", "both dancers hold their poles"]
+  expect study.writings().all(is_red) and arcs_in(study).is_empty()
+
+  var views = side_views_of(study, [head, tail])
+  narrow(edit views, "the lion", view => view.shows_lion(study.group("lion"), head, tail, []))
+  narrow(
+    edit views,
+    "the cross",
+    view => view.shows_refusal(study.group("refused"), head.to, stop.landing),
+  )
+  if stop.fault is :overstretched {
+    stretch = study.group("measurement")
+    expect reads_as(stretch, stop.tail, stop.landing)
+    narrow(
+      edit views,
+      "the stretch",
+      view => view.spans(stretch, stop.tail, crossed_spot(head.to, stop.landing)),
+    )
+  } else {
+    expect study.groups("measurement").is_empty()
+  }
+}
+
+fn expect_true_studies(moves: [Move]) {
+  var studies = sheet_for(moves).group("studies").groups("study")
+  tracks = model(moves)
+  expect 1 <= studies.size <= 3
+  if tracks.stop is some(stop) {
+    expect_true_stop(studies.remove(studies.size - 1), tracks, stop)
+  }
+
+  for study in studies { expect_true_study(study, tracks) }
+}
+
+test "each study shows the beat that its caption names" (sample: Sample) {
+  expect_true_studies(sample.moves())
+}
+
+test "each of the gallery's studies shows the beat that its caption names" {
+  for moves in gallery() { expect_true_studies(moves) }
 }
