@@ -1,5 +1,10 @@
+import ./canvas { Point }
+import ./model { Hop, Sample, gallery, model, moves_of }
+import ./moves { Move }
 import ./performance { perform }
 import ./routine { parse }
+import ./scene { View, role_of, views_fitting }
+import ./viewer { Mark, is_near, sheet_for }
 
 test "landings are counted for both dancers" {
   landings = count_landings(perform(parse("leap, rear, leap, turn left")).dance)
@@ -12,4 +17,53 @@ test "a small plan's poles stand where the paper's lines cross" {
   spots = [Spot { x: 0, y: 0 }, Spot { x: 5, y: -5 }]
   camera = from_above(spots, Box { left: 63, top: 861, right: 360, bottom: 1120 })
   expect spots.map(spot => camera.top_of(spot)) == [point(120, 900), point(320, 1100)]
+}
+
+// An arrow starts in the middle of one pole, and stops at the rim of the other.
+fn is_arrow_of(arrow: Mark, hop: Hop, view: View, radius: F64) -> Bool {
+  role_of(arrow) == hop.role
+    and is_near(arrow.start(), view.top_of(hop.from))
+    and ((arrow.end() - view.top_of(hop.to)).length() - radius).abs() < 1
+}
+
+fn expect_true_plan(moves: [Move]) {
+  plan = sheet_for(moves).group("plan")
+  tracks = model(moves)
+  flown = tracks.flown()
+  discs = plan.groups("pole").map(pole => pole.paths()[0])
+  north_up = (point(1, 0), point(0, -1))
+  [view] = views_fitting(discs.map(disc => disc.center()), tracks.poles(), [north_up])
+    else panic("misplaced: a pole")
+  radius = (discs[0].start() - discs[0].center()).length()
+
+  writings = plan.writings()
+  for spot in tracks.poles() {
+    is_opening = spot == tracks.head[0] or spot == tracks.tail[0]
+    landings = flown.count(hop => hop.to == spot) + if is_opening { 1 } else { 0 }
+    colors =
+      discs.filter(disc => is_near(disc.center(), view.top_of(spot))).map(disc => disc.get("fill"))
+    expect colors == [if landings == 1 { "#fbf7ea" } else { "#ffd75e" }]
+
+    // A figure is left out only if the disc is too small for it.
+    inside =
+      writings.filter(figure => (figure.line_box().center() - view.top_of(spot)).length() < radius)
+    figures = inside.map(figure => figure.text())
+    expect figures == ["{landings}"] or (figures.is_empty() and (radius < 6.1 or landings > 99))
+  }
+
+  arrows = plan.paths().filter(path => path.get("d").contains("C"))
+  expect flown.all(hop => arrows.any(arrow => is_arrow_of(arrow, hop, view, radius)))
+  expect arrows.all(arrow => flown.any(hop => is_arrow_of(arrow, hop, view, radius)))
+}
+
+test "the plan counts each pole's landings, and gilds those with two or more" (sample: Sample) {
+  expect_true_plan(sample.moves())
+}
+
+test "the gallery's plans count each pole's landings, and gild those with two or more" {
+  for moves in gallery() { expect_true_plan(moves) }
+}
+
+test "a pole with a hundred landings is still gold, though its figure is left out" {
+  expect_true_plan(moves_of("repeat 198 \{ wheel left }"))
 }

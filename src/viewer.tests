@@ -1,5 +1,6 @@
 // Reads a sheet back as a viewer does, so that tests can ask where each mark is on the page.
-import ./canvas { Point, direction, point }
+import ./canvas { Box, Point, direction, point }
+import ./lettering { text_width }
 import ./model { text_of }
 import ./moves { Move }
 import ./performance { perform }
@@ -108,6 +109,11 @@ pub fn Mark.end(self) -> Point { @points().last() else panic("the path is empty"
 pub fn Mark.center(self) -> Point { @points()[0].mix(@points()[1], 0.5) }
 
 pub fn is_red(mark: Mark) -> Bool { mark.get("stroke") == "#d2202a" }
+
+// The space that a line of writing takes, from its baseline to the top of a tall letter.
+pub fn Mark.line_box(self) -> Box {
+  Box.around([@place(), @axes.at(point(text_width(@text(), 16) - 3, -16))])
+}
 
 // The SVG rounds to a tenth of a pixel, and a square of the floor is many pixels wide.
 pub fn is_near(a: Point, b: Point) -> Bool { (a - b).length() < 1 }
