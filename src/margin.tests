@@ -1,5 +1,9 @@
+import ./canvas { Box }
+import ./model { Sample, Tracks, gallery, metres_between, model }
+import ./moves { Move }
 import ./performance { perform }
 import ./routine { parse }
+import ./viewer { Mark, is_red, sheet_for, sheet_of }
 
 fn margin_of(text: Str) -> Text {
   var canvas = Canvas.new()
@@ -44,4 +48,89 @@ test "a long routine is cut short, but its refused move is always shown" {
     .contains("routine {"rear ".repeat(15)}... leaps")
   expect writing_on(margin_of("rear\n".repeat(40) + "leap 7\nstep"))
     .contains("routine ... {"rear ".repeat(14)}leap 7 ... leaps")
+}
+
+// The routine as it's copied out, with what's in red between stars.
+fn listing_in(margin: Mark) -> List<Text> {
+  writings = margin.writings()
+  end = writings.find_where(line => line.text().starts_with("leaps: "))
+    else panic("there's no tally")
+  writings[1..end].map(word => if is_red(word) { "*{word.text()}*" } else { word.text() })
+}
+
+fn listing_of(routine: Str) -> Text { listing_in(sheet_of(routine).group("margin")).join(" ") }
+
+test "of moves that read alike, only the refused one is red" {
+  expect listing_of("leap 3 rear") == "leap 3, rear"
+  expect listing_of("turn left leap 4 turn right leap 4 leap 4")
+    == "turn left, leap 4, turn right, *leap 4,* leap 4"
+  expect listing_of("step repeat 3 \{ leap turn left } leap")
+    == "step, repeat 3 \{ *leap 2,* turn left }, leap 2"
+}
+
+fn expect_true_listing(margin: Mark, moves: [Move], refused: Int?) {
+  words = List.filled_by(moves.size, at => if at == refused {
+    "*{moves[at].words()}*"
+  } else {
+    moves[at].words()
+  })
+
+  first = max((refused else 0) - 14, 0)
+  var expected = copy words[first..].first_items(15)
+  if first > 0 { expected.insert(0, "...") }
+  if first + 15 < words.size { expected.push("...") }
+  expect listing_in(margin) == expected
+}
+
+fn expect_true_score(margin: Mark, score: Score) {
+  texts = margin.writings().map(line => line.text())
+  for (label, count) in [("leaps", score.leaps), ("poles", score.poles)] {
+    expect texts.has("{label}: {count}")
+    expect margin.group("tally-{label}").paths().size == min(count, 50)
+  }
+
+  circled = margin.group("score")
+  [leaps, bar, poles, ring, _] = circled.children else panic("the score is a fraction in a ring")
+  expect circled.children.all(is_red)
+  expect leaps.text() == if score.leaps == 1 { "1 leap" } else { "{score.leaps} leaps" }
+  expect poles.text() == "{score.poles} poles"
+  expect leaps.line_box().bottom < bar.start().y < poles.line_box().top
+
+  inside = Box.around(ring.points())
+  expect inside.joined(leaps.line_box()).joined(poles.line_box()) == inside
+}
+
+fn expect_true_note(margin: Mark, tracks: Tracks) {
+  stop = tracks.stop else {
+    expect margin.groups("note").is_empty()
+    return
+  }
+
+  reason: Text = match stop.fault {
+    :shared_pole => "on the pole where the tail stands"
+    :inside_out => "back over the tail"
+    :overstretched => " {metres_between(stop.tail, stop.landing).to_fixed(1)} m apart"
+  }
+
+  lines = margin.group("note").writings()
+  note = lines[1..].map(line => line.text()).join(" ")
+  expect lines[1..].all(is_red)
+  expect note.starts_with("Beat {tracks.danced.size + 1}: {stop.move.words()} would ")
+  expect note.contains(reason)
+}
+
+fn expect_true_margin(moves: [Move]) {
+  margin = sheet_for(moves).group("margin")
+  tracks = model(moves)
+  expect_true_listing(margin, moves, tracks.stop.map(_ => tracks.danced.size))
+  expect_true_score(margin, tracks.score())
+  expect_true_note(margin, tracks)
+}
+
+test "the margin reddens the refused move, circles the true score and says why" (sample: Sample) {
+  expect_true_margin(sample.moves())
+}
+
+test "the gallery's margins redden the refused move, circle the true score and say why" {
+  for moves in gallery() { expect_true_margin(moves) }
 }
