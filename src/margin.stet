@@ -70,10 +70,12 @@ fn lay_out(routine: Routine) -> List<Entry> {
     text = cue.word.text() + if has_comma { "," } else { "" }
     if cue.word is :end { depth -= 1 }
 
-    if at > 0
-        and (cue.line != routine.cues[at - 1].line or x + text_width(text, listing_size) > width) {
+    length = text_width(text, listing_size)
+    if at > 0 and (cue.line != routine.cues[at - 1].line or x + length > width) {
       row += 1
-      x = F64(min(depth, 4)) * square
+
+      // A long word gives up as much of its indent as it has to, to stay on the page.
+      x = min(F64(min(depth, 4)) * square, max(width - length, 0))
     }
 
     entries.push(Entry { text, cue: at, row, x })

@@ -1,5 +1,8 @@
+import ./canvas { Point }
+import ./model { Sample, gallery, text_of }
 import ./performance { perform }
 import ./routine { parse }
+import ./viewer { Mark }
 
 fn sheet_of(text: Str) -> Text { draw_sheet(perform(parse(text))) }
 
@@ -55,4 +58,76 @@ test "any routine's sheet shows as many poles as it scores" (spoken: List<Spoken
 test "poles less than a pixel apart are all on the plan" {
   svg = sheet_of("repeat 69 \{ turn right, leap 4, turn left } step")
   expect part_of(svg, "plan", "margin").count("class='pole'") == 142
+}
+
+// The points that a part of the sheet reaches. A lion's are its two ends, its horn and its feet.
+fn reach_of(mark: Mark) -> List<Point> {
+  if mark.is_writing() {
+    box = mark.line_box()
+    return [point(box.left, box.top), point(box.right, box.bottom)]
+  }
+
+  if mark.get("class") == "lion" {
+    head = mark.group("lion-head").axes
+    return [
+      head.at(point(19, -73)),
+      head.at(point(68, -7)),
+      mark.group("plume").axes.at(point(-62, -26)),
+    ] + mark.groups("athlete").map(athlete => athlete.place())
+  }
+
+  if mark.tag.starts_with("<path ") { mark.points() } else { mark.children.flat_map(reach_of) }
+}
+
+fn writings_in(mark: Mark) -> List<Mark> {
+  if mark.is_writing() { [mark] } else { mark.children.flat_map(writings_in) }
+}
+
+// Other tests read a line of writing by its label, so its letters have to spell the same.
+fn expect_legible(line: Mark, sheet: Mark) {
+  ids = line.tag.split_text("href='#")[1..].map(rest => copy rest.cut('\'').0)
+  expect ids == line.text().lower_ascii().replace(" ", "").bytes.map(char => "g{char}")
+  expect ids.all(id => sheet.paths().any(glyph => glyph.get("id") == id and glyph.get("d") != ""))
+}
+
+fn expect_tidy(routine: Str) {
+  sheet = viewer.sheet_of(routine)
+  pictures = [sheet.group("stage"), sheet.group("plan")] + sheet.group("studies").groups("study")
+  boxes = pictures.map(picture => Box.around(reach_of(picture)))
+    + writings_in(sheet.group("margin")).map(line => line.line_box())
+    + sheet.writings().map(line => line.line_box())
+
+  page = Box { left: 0, top: 0, right: 1600, bottom: 1200 }
+  for at, box in boxes {
+    expect page.joined(box) == page
+    expect not boxes[..at].any(earlier => earlier.overlaps(box))
+  }
+
+  // The margin is ruled off, and the pictures stay on their side.
+  expect boxes[..pictures.size].all(box => box.right < 1256)
+  expect reach_of(sheet.group("margin")).all(p => 1260 < p.x < 1600)
+  for line in writings_in(sheet) { expect_legible(line, sheet) }
+}
+
+test "all that's drawn is on the page, and no part runs into another" (sample: Sample) {
+  expect_tidy(text_of(sample.moves()))
+}
+
+test "all of the gallery's drawings are on the page, and no part runs into another" {
+  for moves in gallery() { expect_tidy(text_of(moves)) }
+}
+
+test "long dances, long lines and huge numbers stay on the page" {
+  expect_tidy(
+    each(
+      "repeat 300 \{ leap 3 }",
+      "turn left, repeat 300 \{ leap 4 }",
+      "repeat 9 \{ repeat 9 \{ leap 3 } wheel right }",
+      "repeat 1000 \{ rear } turn left, turn left, leap",
+      "repeat 1000 \{ rear } leap 4294967295",
+      "wheel right, ".repeat(60),
+      "repeat 1 \{\n".repeat(6) + "leap 4294967295" + "}".repeat(6),
+      "repeat 1 \{\n".repeat(6) + "repeat 9000000000000000000 \{ leap 4" + "}".repeat(7),
+    )
+  )
 }
