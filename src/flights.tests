@@ -28,3 +28,37 @@ test "only poles that share a pixel are drawn as one, and only in a vast dance" 
   expect camera.visible_spots(spots[..10_000]).size == 10_000
   expect Camera { ..camera, east: point(2, 0) }.visible_spots(spots) == spots
 }
+
+// Two rows of poles, with many to a pixel along each.
+const distant = Camera { origin: point(0, 0), east: point(0.1, 0), north: point(0, 9), scale: 1 }
+fn two_rows() -> List<Spot> { List.filled_by(10_002, n => Spot { x: n / 2, y: n % 2 }) }
+fn is_same_place(a: Spot, b: Spot) -> Bool { (distant.top_of(a) - distant.top_of(b)).length() < 1 }
+
+test "in a vast dance, each pole is within a pixel of one that's drawn" {
+  spots = two_rows()
+  visible = distant.visible_spots(spots)
+  expect visible.size == 502 and Set.of(spots).has_all(Set.of(visible))
+  expect spots.all(spot => visible.any(drawn => is_same_place(drawn, spot)))
+}
+
+test "in a vast dance, flights are drawn as one only if one dancer flies them between the same pixels" {
+  var flights = List<Flight>()
+  for x in 0..1251 {
+    for role in Role.all {
+      for (from, to) in [(0, 1), (1, 0), (0, 2), (2, 1)] {
+        flights.push(Flight { role, move: :step, from: Spot { x, y: from }, to: Spot { x, y: to } })
+      }
+    }
+  }
+
+  visible = distant.visible_flights(flights)
+  expect visible.size == 63 * 8
+  expect flights.all(
+    flight => visible.any(
+      drawn => drawn.role == flight.role
+        and is_same_place(drawn.from, flight.from)
+        and is_same_place(drawn.to, flight.to)
+    )
+  )
+  expect distant.visible_flights(flights[..10_000]) == flights[..10_000]
+}

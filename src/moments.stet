@@ -3,7 +3,7 @@ import ./athlete { stance_for }
 import ./dance { Dance }
 import ./flights { Camera, Flight, flight_on }
 import ./lion { Figure }
-import ./moves { Move }
+import ./moves { LeapLength, Move }
 
 pub data Instant { beat: Int, head: Flight, tail: Flight }
 
@@ -31,6 +31,15 @@ fn boldness_of(move: Move?) -> Int {
     some(:leap(squares)) => 2 * Int(squares)
   }
 }
+
+// Longer leaps are bolder, and a rear comes between a leap of 2 and a leap of 3.
+claim every shorter: LeapLength {
+  every longer: LeapLength {
+    if shorter < longer { boldness_of(:leap(shorter)) < boldness_of(:leap(longer)) }
+  }
+}
+
+claim boldness_of(:leap(2)) < boldness_of(:rear) < boldness_of(:leap(3))
 
 // The audience mostly watches the head.
 pub fn Instant.boldness(self) -> Int { 4 * boldness_of(@head.move) + boldness_of(@tail.move) }
