@@ -50,6 +50,10 @@ fn would_overwrite(source: Source, out: Path?) -> Bool {
 }
 
 fn main() -> u8 {
+  // Nothing is written until the check has said that it won't replace the routine.
+  claim before io.save_or_print(path, _) { would_overwrite(_, path) returned false }
+  claim never uses files except [read_source, would_overwrite, io.save_or_print]
+
   options = cli.read<Options>("poles") catch e { return cli.report(e) }
   source = read_source(options.routine?.path()) catch e { return report(bad_input, "{e}") }
 

@@ -29,6 +29,15 @@ test "an impossible move still gives a drawing, and exits with 1" with scenarios
   })
 }
 
+test "the drawing is the routine's own sheet, and a refusal names its line" with scenarios {
+  with_tool(() => {
+    text = "# round and back\nrepeat 3 \{\n  turn left\n\n  leap 3\n}\nrear"
+    result = run_command("", input: text)
+    expect result.stdout == draw_sheet(perform(routine.parse(text)))
+    expect result.exit_code == 1 and result.stderr.contains("poles: line 5: Beat 4: leap 3 would")
+  })
+}
+
 test "a routine that can't be read gives no drawing, and exits with 2" with scenarios {
   with_tool(() => {
     expect run_command("x")
