@@ -86,7 +86,11 @@ fn expect_true_score(margin: Mark, score: Score) {
   texts = margin.writings().map(line => line.text())
   for (label, count) in [("leaps", score.leaps), ("poles", score.poles)] {
     expect texts.has("{label}: {count}")
-    expect margin.group("tally-{label}").paths().size == min(count, 50)
+    strokes = margin.group("tally-{label}").paths().map(stroke => stroke.start())
+    expect strokes.size == min(count, 50)
+    expect every at, stroke in strokes {
+      strokes[..at].all(earlier => (earlier - stroke).length() > 5)
+    }
   }
 
   circled = margin.group("score")

@@ -2,6 +2,7 @@ import ./canvas { Point }
 import ./model { Sample, gallery, text_of }
 import ./performance { perform }
 import ./routine { parse }
+import ./scene { role_of }
 import ./viewer { Mark }
 
 fn sheet_of(text: Str) -> Text { draw_sheet(perform(parse(text))) }
@@ -88,6 +89,11 @@ fn expect_legible(line: Mark, sheet: Mark) {
   ids = line.tag.split_text("href='#")[1..].map(rest => copy rest.cut('\'').0)
   expect ids == line.text().lower_ascii().replace(" ", "").bytes.map(char => "g{char}")
   expect ids.all(id => sheet.paths().any(glyph => glyph.get("id") == id and glyph.get("d") != ""))
+
+  // Each letter starts after the one before, and the narrowest is 2 wide.
+  starts = line.tag.split_text(" x='")[1..].filter_map(rest => rest.cut('\'').0.to_float())
+  expect starts.size == ids.size
+  expect every at in 1..starts.size { starts[at] > starts[at - 1] + 2 }
 }
 
 fn expect_tidy(routine: Str) {
@@ -130,4 +136,14 @@ test "long dances, long lines and huge numbers stay on the page" {
       "repeat 1 \{\n".repeat(6) + "repeat 9000000000000000000 \{ leap 4" + "}".repeat(7),
     )
   )
+}
+
+test "the key gives the head the solid line, and the tail the dashed one" {
+  sheet = viewer.sheet_of("")
+  for (role, words) in [(Role.head, "the head"), (Role.tail, "the tail, a beat later")] {
+    label = try sheet.writings().first_where(line => line.text() == words)
+    beside = sheet.paths()
+      .filter(path => path.get("id") == "" and (path.end() - label.place()).length() < 20)
+    expect beside.map(role_of) == [role, role]
+  }
 }

@@ -22,6 +22,12 @@ pub fn sheet_of(routine: Str) -> Mark {
   page = Axes { origin: point(0, 0), x: point(1, 0), y: point(0, 1) }
   var open: List<Mark> = [Mark { tag: lines[0], axes: page, children: [] }]
   for line in lines[1..] {
+    // A viewer shows nothing at all if a tag is left open.
+    if line.starts_with("<path ") { expect line.ends_with("'/>") }
+    if line.starts_with("<g role=") {
+      expect line.ends_with("</g>") and line.count("<use ") == line.count("'/>")
+    }
+
     if line == "</g>" {
       closed = close_group(edit open)
       open[open.size - 1].children.push(closed)
