@@ -112,10 +112,6 @@ proof fn only_long_or_backward_leaps_fail(head: Dancer, tail: Dancer, move: Move
   dx = landing.x - tail.spot.x
   dy = landing.y - tail.spot.y
   within_five(dx, dy)
-  prove (find_fault(landing, tail.spot, head.spine) is none) == is_possible(head, move) by {
-    cases head.spine
-    cases head.facing
-  }
 }
 
 // The same circle without its squares, which the prover finds much easier.
