@@ -21,10 +21,13 @@
 - A leap is from 2 to 4,294,967,295 squares, and a repeat needs a count of at least 1 and something
   to repeat. Anything else is a mistake in the text, and gives no drawing.
 - Words may be in either case. An empty routine draws the lion standing on its first two poles.
-- The same routine always gives the same file, and the drawing is never saved over the routine.
+- The same routine always gives the same file, and the drawing is never saved over the routine,
+  even if that's redirected to standard input. A routine that comes through a pipe has no known file.
 - The stage shows up to five lions, at the boldest beats that have room. Longer leaps are bolder,
   and a rear comes between a leap of 2 and a leap of 3. Up to three beats get a close-up.
 - Only the head's leaps are measured. A figure that has no room is left out.
+- On the plan, the opening pose counts as a landing, and turning or rearing doesn't. A pole with two
+  landings or more is gold.
 - The margin copies out 15 rows of the routine and 50 strokes of each tally, and says if there's more.
 - A refused leap of more than 6 squares is drawn as 6, but labelled with its true stretch.
 - Past 10,000 poles or arcs, those that fall on the same pixel are drawn once. The score is exact.

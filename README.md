@@ -39,15 +39,42 @@ gaps and their total length, on fewer poles.
 
 ## How sure it is
 
-**Proved,** of the dance that the drawing is made from (src/dance.stet):
+**Proved,** from the routine's words as they were read, to the dance and the score that are drawn:
+- The head dances the routine's moves in order, as if each repeat were written out. The tail performs
+  each of them on the next beat, including the last.
+- Each move takes a dancer where the table above says.
 - Every landing has a pole, and every pole has had a landing.
 - At the end of every beat, the dancers are on different poles, at most 2.5 m apart.
-- The tail performs each of the head's moves on the next beat, including the last.
-- A move is refused exactly when it's impossible in one of those three ways, and it changes nothing.
-- The score has one leap for each of the head's, and one pole for each that rose.
+- A move is refused exactly when it's impossible in one of those three ways. That's only ever a leap:
+  of more than 3 ahead, of more than 4 sideways, or of any length backward.
+- The dance stops at the first such move, and otherwise runs to the routine's end. The refused move
+  changes nothing. Its beat, its place in the routine, its fault, where the head would have landed
+  and where the tail stood are all recorded truly.
+- The score is that dance's: one leap for each of the head's, one gap for each pair of poles that it
+  leapt between in either direction, the leaps' total length in squares, and one pole for each that
+  rose.
 
-**Only tested:** where each move takes a dancer (against a separate model), reading and playing a
-routine, the score's gaps and length, the wording of the notes, and the whole drawing. The tests
-count what's drawn, and its looks were checked by eye.
+It's also proved that a longer leap ranks as bolder, with a rear between a leap of 2 and one of 3, and
+that nothing is saved until the check against overwriting the routine has passed. That check itself,
+and the choice of which beats to ink, are only tested.
 
-A routine can be any length that memory holds. A million leaps in a row take about 2 s and 400 MB.
+The proofs stop before any text is read or written, and before anything is drawn. They're about runs
+that finish, so they don't rule out a crash or running out of memory.
+
+**Only tested:** reading a routine's text, turning squares into metres, the wording of the score and
+the notes, the exit codes, and the whole drawing. The tests read the SVG back, and compare it with a
+separate model of the dance, on about 50 fixed routines and on generated ones. They check that:
+- on the stage and in the close-ups, each pole, arc, dancer, measurement and red cross is where the
+  dance put it, to within a pixel, and each label is true.
+- the plan has each pole's landings, and gold on just those with two or more.
+- the margin has the true score and note, and only the refused move of the routine is red.
+- the pictures and the margin's lines stay on the page, and clear of one another.
+
+Past 10,000 poles, the tests cover the thinning and the file's size, and not where the marks are. The
+lion's looks and the letters' shapes were only checked by eye.
+
+**Checked as it runs:** that each letter on the sheet has a shape, that each coordinate is finite, and
+any index or sum that the compiler couldn't prove safe. A failure there stops the program.
+
+A routine can be any length that memory holds. A million leaps in a row take about 400 MB, and from
+2 to 7 s depending on the machine.
