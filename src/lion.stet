@@ -41,7 +41,7 @@ fn Figure.on_page(self, p: Point) -> Point {
 
 pub fn Figure.bounds(self) -> Box {
   mask = @mask()
-  rear = if @tail_stance is :flying | :rearing { -115.0 } else { -95.0 }
+  rear = -115.0  // The plume reaches nearly as far back as a kicking leg does.
   corners = [point(rear, 5), point(rear, -185), mask + point(75, -80), @lead() + point(0, 5)]
   Box.around(corners.map(p => @on_page(p)))
 }

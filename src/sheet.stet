@@ -12,7 +12,9 @@ import ./studies { draw_studies }
 
 const stage_frame = Box { left: 70, top: 122, right: 1225, bottom: 830 }
 const plan_frame = Box { left: 60, top: 855, right: 370, bottom: 1180 }
-const studies_frame = Box { left: 380, top: 865, right: 1250, bottom: 1180 }
+
+// The plan can reach 20 pixels past its frame, since it snaps to the squares and its arrows bow.
+const studies_frame = Box { left: 384, top: 865, right: 1250, bottom: 1180 }
 
 pub fn draw_sheet(performance: Performance) -> Text {
   var canvas = Canvas.new()

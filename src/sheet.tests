@@ -147,3 +147,14 @@ test "the key gives the head the solid line, and the tail the dashed one" {
     expect beside.map(role_of) == [role, role]
   }
 }
+
+test "a plan that fills its frame stays clear of a close-up that fills its panel" {
+  expect_tidy(
+    each(
+      "turn left, leap 3, turn left, turn left, leap 3, turn left, leap 3, turn right, "
+        + "wheel left, wheel left, rear, leap 3, turn right, turn right, leap 3",
+      "step, wheel left, wheel left, turn right, step, step, turn left, turn left, leap 4, "
+        + "turn right, leap 3, rear",
+    )
+  )
+}
