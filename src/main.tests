@@ -63,6 +63,14 @@ test "the drawing never replaces the routine" with scenarios {
   })
 }
 
+test "the drawing doesn't replace a routine that came through a pipe" with scenarios {
+  with_tool(() => {
+    result = run_command("-o in", input: "leap, leap\n")
+    expect read_file("in") == "leap, leap\n"
+    expect result.exit_code == 2
+  })
+}
+
 test "a drawing that can't be saved exits with 3" with scenarios {
   with_tool(() => { expect run_command("in -o nowhere/out.svg").exit_code == 3 })
 }
