@@ -1,5 +1,6 @@
 // These tests run the real main on a simulated machine.
 import server/scenarios { CommandResult, read_file, run_command, write_file }
+import ./model { Sample, text_of }
 
 fn with_tool(scene: fn()) {
   scenarios.run(main, autostart: false, files: [("in", "leap, leap\n")], scene)
@@ -68,6 +69,25 @@ test "the drawing doesn't replace a routine that came through a pipe" with scena
     result = run_command("-o in", input: "leap, leap\n")
     expect read_file("in") == "leap, leap\n"
     expect result.exit_code == 2
+  })
+}
+
+// What's piped needn't be the file's own text, as after `head r |` or `sed s/3/2/ r |`.
+test "whatever is piped in, a routine is kept" (kept: Sample, piped: Sample) with scenarios {
+  with_tool(() => {
+    text = "# mine\n{text_of(kept.moves())}"
+    write_file("kept", text)
+    result = run_command("-o kept", input: each(text, text_of(piped.moves())))
+    expect read_file("kept") == text
+    expect result.exit_code == 2
+  })
+}
+
+test "a piped routine's drawing replaces a file that holds no routine" with scenarios {
+  with_tool(() => {
+    write_file("out", each("".bytes, "\n".bytes, "<svg/>".bytes, "leap year".bytes, [u8(255)][..]))
+    expect run_command("-o out", input: "leap").exit_code == 0
+    expect read_file("out") == run_command("", input: "leap").stdout
   })
 }
 

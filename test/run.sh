@@ -26,20 +26,39 @@ expect_text err '3 leaps over 3 different gaps, 3.0 m in all, on 5 poles'
 expect_exit 0 "$PROGRAM" < in
 cmp out sheet.svg
 
-# The drawing never replaces the routine, whichever way that's named.
+# The drawing never replaces the routine, however that arrives and whichever way its file is named.
 cp in before
 ln -s in link
-expect_exit 2 "$PROGRAM" -o in < in
-expect_text err 'the drawing would overwrite the routine'
-expect_exit 2 "$PROGRAM" - -o link < in
-expect_exit 2 "$PROGRAM" in -o link
-expect_exit 2 "$PROGRAM" link -o ./in
-cmp in before
+ln in hard_link
+mkfifo fifo
+export PROGRAM
+for name in in ./in link hard_link; do
+  for run in \
+    '"$PROGRAM" in -o $1' \
+    '"$PROGRAM" link -o $1' \
+    '"$PROGRAM" -o $1 < in' \
+    '"$PROGRAM" - -o $1 < in' \
+    '"$PROGRAM" -o $1 <> in' \
+    '{ read -r first_line; "$PROGRAM" -o $1; } < in' \
+    'cat in | "$PROGRAM" -o $1' \
+    'cat in | "$PROGRAM" /dev/stdin -o $1' \
+    'sed s/3/2/ in | "$PROGRAM" -o $1' \
+    'cat in > fifo & "$PROGRAM" fifo -o $1'
+  do
+    expect_exit 2 sh -c "$run" sh "$name"
+    expect_text err 'the drawing would overwrite the routine'
+    cmp "$name" before
+  done
+done
 
 # Any other file is replaced, and a routine may come through a pipe.
 expect_exit 0 "$PROGRAM" -o before < in
 cmp before sheet.svg
 cat in | expect_exit 0 "$PROGRAM"
+cmp out sheet.svg
+cat in | expect_exit 0 "$PROGRAM" -o before
+cmp before sheet.svg
+cat in | expect_exit 0 "$PROGRAM" -o /dev/stdout
 cmp out sheet.svg
 
 printf 'leap 4\n' > in
