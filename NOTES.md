@@ -21,8 +21,9 @@
 - A leap is from 2 to 4,294,967,295 squares, and a repeat needs a count of at least 1 and something
   to repeat. Anything else is a mistake in the text, and gives no drawing.
 - Words may be in either case. An empty routine draws the lion standing on its first two poles.
-- The same routine always gives the same file, and the drawing is never saved over the routine,
-  even if that's redirected to standard input. A routine that comes through a pipe has no known file.
+- The same routine always gives the same file.
+- `-o` never saves the drawing over the routine, and exits with 2 instead. If the routine is piped or
+  typed in, its file isn't known, so `-o` refuses any file that reads as a routine and isn't blank.
 - The stage shows up to five lions, at the boldest beats that have room. Longer leaps are bolder,
   and a rear comes between a leap of 2 and a leap of 3. Up to three beats get a close-up.
 - Only the head's leaps are measured. A figure that has no room is left out.

@@ -30,7 +30,7 @@ fn report(exit_code: u8, message: Str) -> u8 {
   io.report(exit_code, "poles: {system.unquoted_line(message)}")
 }
 
-// The routine as it was read, and the file that holds it, unless it came through a pipe.
+// The routine as it was read, and the file or named pipe that it was read from, if that's known.
 data Source { bytes: List<u8>, file: io.Stat? }
 
 fn read_source(path: Path?) -> Source {
@@ -43,10 +43,21 @@ fn read_source(path: Path?) -> Source {
 }
 
 fn would_overwrite(source: Source, out: Path?) -> Bool {
-  source.file is some(input)
-    and out is some(path)
-    and io.stat(path) is some(output)
-    and input.is_same_file(output)
+  path = out else return false
+  output = io.stat(path) else return false
+  if source.file is some(input) {
+    if input.is_same_file(output) { return true }
+    if input.kind is :file { return false }
+  }
+
+  // A pipe hides where the routine came from, so any file that holds a routine might be its own.
+  output.kind is :file and holds_routine(io.read(path))
+}
+
+fn holds_routine(contents: [u8]) -> Bool {
+  text = contents.utf8() else return false
+  _ = routine.parse(text) catch _ { return false }
+  not text.is_blank()
 }
 
 fn main() -> u8 {
