@@ -19,6 +19,10 @@ test "commas, comments, capitals and a byte-order mark make no difference" {
   expect moves_of(each("", " \n", "# leap", ",")).is_empty()
 }
 
+test "a comment ends with its line, even if that ends in a lone CR" {
+  expect moves_of("# two leaps\rleap\rleap 3\r") == [:leap(2), :leap(3)]
+}
+
 test "repeats nest" {
   expect moves_of("repeat 2 \{ step repeat 2 \{ rear } } leap")
     == [:step, :rear, :rear, :step, :rear, :rear, :leap(2)]
