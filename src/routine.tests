@@ -64,6 +64,46 @@ test "a routine plays as if its repeats had been written out" (phrases: List<Phr
   expect moves_of(text) == expected
 }
 
+// What may stand between two words, and how many lines it ends.
+table Gap       | written: Str         | lines: Int {
+  space         | " "                  | 0
+  tab           | "\t"                 | 0
+  lf            | " \n"                | 1
+  cr_lf         | "\r\n"               | 1
+  cr            | "\r"                 | 1
+  comment_lf    | "# leap 9 }\n"       | 1
+  comment_cr_lf | "# step\r\n"         | 1
+  comment_cr    | "# repeat 2 \{ 獅\r" | 1
+}
+
+// `gaps` are used in turn, before each word, number and brace.
+test "any gaps between the words give the same routine, with each word on its line" (
+  phrases: List<Phrase>,
+  gaps: List<(Gap, List<Gap>)>,
+) {
+  words = phrases.flat_map(phrase => {
+    moves = ([phrase.first] + phrase.rest).map(move => Word.move(move))
+    [Word.repeat(phrase.count)] + moves + [Word.end]
+  })
+
+  var text = "", line = 1, used = 0, expected = List<Cue>()
+  for word in words {
+    for at, token in word.text().words().list() {
+      (first, more) = gaps.get(used % max(gaps.size, 1)) else (Gap.space, List<Gap>())
+      used += 1
+      for gap in [first] + more.first_items(3) {
+        text.add(gap.written)
+        line += gap.lines
+      }
+
+      if at == 0 { expected.push(Cue { word, line }) }
+      text.add(token)
+    }
+  }
+
+  expect parse(text).cues == expected
+}
+
 test "damaged text is refused, or else it plays to its end" (position: u8, inserted: Char?) {
   text = "repeat 2 \{ leap 3, repeat 3 \{ turn left } } # done\nrear"
   at = Int(position) % text.size
