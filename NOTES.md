@@ -20,6 +20,7 @@
 - The costume's stretch is measured across the floor, from pole to pole. All poles are equally tall.
 - A leap is from 2 to 4,294,967,295 squares, and a repeat needs a count of at least 1 and something
   to repeat. Anything else is a mistake in the text, and gives no drawing.
+- A line ends at LF, CR LF or CR.
 - Words may be in either case. An empty routine draws the lion standing on its first two poles.
 - The same routine always gives the same file.
 - `-o` never saves the drawing over the routine, and exits with 2 instead. If the routine is piped or

@@ -63,7 +63,7 @@ spec fn times(moves: [(Move, Int)], count: Int) -> [(Move, Int)] {
 }
 
 const default_leap = 2
-const word_ends = ascii_set(" \t\r\n,\{}#")
+const word_ends = ascii_set(" \t\n,\{}#")
 
 // Returns the next word or brace, or "" at the end of the text. Commas count as spaces.
 fn next_token(edit input: scan.Scanner) -> (Text, Size) {
@@ -99,7 +99,8 @@ fn read_repeat_count(edit input: scan.Scanner) -> RepeatCount {
 }
 
 pub fn parse(text: Str) -> Routine {
-  source = text.trim_prefix("\u{feff}")
+  // The scanner ends lines and comments only at LF.
+  source = text.trim_prefix("\u{feff}").replace("\r\n", "\n").replace("\r", "\n")
   lines = scan.LineIndex.new(source)
   var input = scan.new(source, scan.Comments { line: "#" })
   var cues = List<Cue>(), open_repeats = List<Size>()
