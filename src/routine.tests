@@ -19,6 +19,15 @@ test "commas, comments, capitals and a byte-order mark make no difference" {
   expect moves_of(each("", " \n", "# leap", ",")).is_empty()
 }
 
+test "a comma may come before a leap's length or a repeat's brace" {
+  expect moves_of(each("leap, 3", "repeat 1, \{ leap 3 }")) == [:leap(3)]
+}
+
+test "a comma inside a number is a mistake, and doesn't shorten it" {
+  expect error_of("repeat 1,000 \{ step }").contains("expected `\{`")
+  expect error_of("leap 2,5").ends_with("but found `5`")
+}
+
 test "a comment ends with its line, even if that ends in a lone CR" {
   expect moves_of("# two leaps\rleap\rleap 3\r") == [:leap(2), :leap(3)]
 }
