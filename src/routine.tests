@@ -77,6 +77,7 @@ test "a routine plays as if its repeats had been written out" (phrases: List<Phr
 table Gap       | written: Str         | lines: Int {
   space         | " "                  | 0
   tab           | "\t"                 | 0
+  comma         | ","                  | 0
   lf            | " \n"                | 1
   cr_lf         | "\r\n"               | 1
   cr            | "\r"                 | 1
