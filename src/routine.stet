@@ -65,9 +65,14 @@ spec fn times(moves: [(Move, Int)], count: Int) -> [(Move, Int)] {
 const default_leap = 2
 const word_ends = ascii_set(" \t\n,\{}#")
 
-// Returns the next word or brace, or "" at the end of the text. Commas count as spaces.
-fn next_token(edit input: scan.Scanner) -> (Text, Size) {
+// Skips spaces, commas and comments.
+fn skip_gap(edit input: scan.Scanner) {
   while input.eat_token(",") {}
+}
+
+// Returns the next word or brace, or "" at the end of the text.
+fn next_token(edit input: scan.Scanner) -> (Text, Size) {
+  skip_gap(edit input)
   start = input.offset()
   if not input.eat("\{") and not input.eat("}") { _ = input.eat_until_one_of(word_ends) }
   (input.text_since(start).lower_ascii(), start)
@@ -79,7 +84,8 @@ fn read_side(edit input: scan.Scanner, verb: Str) -> Side {
 }
 
 fn read_leap_length(edit input: scan.Scanner) -> LeapLength {
-  if input.skip_to_token() is not some('0'..='9' | '-' | '+') { return default_leap }
+  skip_gap(edit input)
+  if input.peek_byte() is not some('0'..='9' | '-' | '+') { return default_leap }
 
   (token, start) = next_token(edit input)
   if token.parse_digits(10) is some(number) and LeapLength.of(number) is some(squares) {
@@ -118,6 +124,7 @@ pub fn parse(text: Str) -> Routine {
       "rear" => :move(:rear)
       "repeat" => {
         count = read_repeat_count(edit input)
+        skip_gap(edit input)
         input.expect_token("\{")
         open_repeats.push(start)
         :repeat(count)
