@@ -96,6 +96,10 @@ fn expect_legible(line: Mark, sheet: Mark) {
   expect every at in 1..starts.size { starts[at] > starts[at - 1] + 2 }
 }
 
+fn expect_apart(boxes: [Box]) {
+  for at, box in boxes { expect not boxes[..at].any(earlier => earlier.overlaps(box)) }
+}
+
 fn expect_tidy(routine: Str) {
   sheet = viewer.sheet_of(routine)
   pictures = [sheet.group("stage"), sheet.group("plan")] + sheet.group("studies").groups("study")
@@ -157,4 +161,17 @@ test "a plan that fills its frame stays clear of a close-up that fills its panel
         + "turn right, leap 3, rear",
     )
   )
+}
+
+test "a long dance's beat labels stay out of the margin" {
+  expect_tidy("repeat 1000 \{ step } leap 3")
+}
+
+test "a long dance's labels aren't written over one another" {
+  routine = each(
+    "repeat 60 \{ rear, step } repeat 200 \{ turn right, leap 3, turn left, leap 2 } leap 3",
+    "rear, repeat 20 \{ leap 2, rear, turn right, leap 4, turn left } repeat 2 \{ leap 3 }",
+  )
+
+  expect_apart(writings_in(viewer.sheet_of(routine).group("stage")).map(line => line.line_box()))
 }
