@@ -108,10 +108,9 @@ fn expect_tidy(routine: Str) {
     + sheet.writings().map(line => line.line_box())
 
   page = Box { left: 0, top: 0, right: 1600, bottom: 1200 }
-  for at, box in boxes {
-    expect page.joined(box) == page
-    expect not boxes[..at].any(earlier => earlier.overlaps(box))
-  }
+  for box in boxes { expect page.joined(box) == page }
+  expect_apart(boxes)
+  expect_apart(writings_in(sheet).map(line => line.line_box()))
 
   // The margin is ruled off, and the pictures stay on their side.
   expect boxes[..pictures.size].all(box => box.right < 1256)
@@ -168,10 +167,38 @@ test "a long dance's beat labels stay out of the margin" {
 }
 
 test "a long dance's labels aren't written over one another" {
-  routine = each(
-    "repeat 60 \{ rear, step } repeat 200 \{ turn right, leap 3, turn left, leap 2 } leap 3",
-    "rear, repeat 20 \{ leap 2, rear, turn right, leap 4, turn left } repeat 2 \{ leap 3 }",
+  expect_tidy(
+    each(
+      "repeat 60 \{ rear, step } repeat 200 \{ turn right, leap 3, turn left, leap 2 } leap 3",
+      "rear, repeat 20 \{ leap 2, rear, turn right, leap 4, turn left } repeat 2 \{ leap 3 }",
+    )
   )
+}
 
-  expect_apart(writings_in(viewer.sheet_of(routine).group("stage")).map(line => line.line_box()))
+// Each leaves the lion facing ahead, so that any of them can follow any other.
+table Stride | words: Str {
+  step       | "step"
+  leap       | "leap 3"
+  rear       | "rear, step"
+  left       | "turn left, leap 4, turn right"
+  right      | "turn right, leap 4, turn left"
+  half_left  | "turn left, leap 3, turn right, leap 2"
+  half_right | "turn right, leap 3, turn left, leap 2"
+}
+
+// A journey goes far enough to make its lions small, and a wait first makes their labels long.
+data Journey { wait_digits: Digits, legs: [(Stride, Rounds); 3], last: Stride }
+type Digits = Int where 0 <= it <= 4
+type Rounds = Int where 1 <= it <= 60
+
+fn Journey.text(self) -> Text {
+  var text = "repeat {Int(10).pow(@wait_digits)} \{ rear }\n"
+  for (stride, rounds) in @legs { text.add("repeat {rounds} \{ {stride.words} }\n") }
+  text + @last.words
+}
+
+test "however far a dance goes, its writing is clear of the margin and of other writing" (
+  journey: Journey,
+) {
+  expect_tidy(journey.text())
 }
