@@ -25,8 +25,9 @@
 - The same routine always gives the same file.
 - `-o` never saves the drawing over the routine, and exits with 2 instead. If the routine is piped or
   typed in, its file isn't known, so `-o` refuses any file that reads as a routine and isn't blank.
-- The stage shows up to five lions, at the boldest beats that have room. Longer leaps are bolder,
-  and a rear comes between a leap of 2 and a leap of 3. Up to three beats get a close-up.
+- The stage shows up to five lions, at the boldest beats that have room for a lion and its label.
+  Longer leaps are bolder, and a rear comes between a leap of 2 and a leap of 3. Up to three beats
+  get a close-up.
 - Only the head's leaps are measured. A figure that has no room is left out.
 - On the plan, the opening pose counts as a landing, and turning or rearing doesn't. A pole with two
   landings or more is gold.

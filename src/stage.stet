@@ -3,7 +3,7 @@ import ./canvas { Box, Canvas, Pen, Point, pencil, point }
 import ./dance { Dance }
 import ./flights { Camera, Flight, distinct_flights }
 import ./floor { Spot }
-import ./lettering { write_centered }
+import ./lettering { text_box, text_width, write_centered }
 import ./lion { draw_lion }
 import ./moments { Instant, boldest_apart, distinct_instants }
 import ./pencilwork { draw_arc, draw_measurement, draw_pole, label_box }
@@ -13,6 +13,7 @@ import ./score { gap_between }
 
 const pole_metres = 1.9
 const max_pixels_per_metre = 150.0
+const beat_size = 13.0
 
 pub fn draw_stage(edit canvas: Canvas, performance: Performance, frame: Box) {
   dance = performance.dance
@@ -33,15 +34,35 @@ pub fn draw_stage(edit canvas: Canvas, performance: Performance, frame: Box) {
   }
 
   flights = camera.visible_flights(distinct_flights(dance))
-  measure_gaps(edit canvas, camera, flights)
+  lions = label_lions(inked, camera, frame)
+  measure_gaps(edit canvas, camera, flights, lions.map(lion => lion.label))
   for flight in flights { draw_arc(edit canvas, camera, flight) }
-  for instant in inked.sorted_by(instant => -instant.head.to.y) {
-    figure = instant.figure(camera)
-    draw_lion(edit canvas, figure)
-    write_centered(edit canvas, "beat {instant.beat}", figure.above_horn(), 13, pencil)
+  for lion in lions.sorted_by(lion => -lion.instant.head.to.y) {
+    draw_lion(edit canvas, lion.instant.figure(camera))
+    write_centered(edit canvas, lion.text, lion.label.center(), beat_size, pencil)
   }
 
   if refused is some(flight) { draw_refused(edit canvas, camera, flight) }
+}
+
+// `label` is the space that `text` takes.
+data Lion { instant: Instant, text: Text, label: Box }
+
+// Labels don't shrink with their lions. So one at the edge slides into the frame, and a lion is
+// left out if its label would crowd an earlier one's.
+fn label_lions(instants: [Instant], camera: Camera, frame: Box) -> List<Lion> {
+  var lions = List<Lion>()
+  for instant in instants {
+    text = "beat {instant.beat}"
+    above = instant.figure(camera).above_horn()
+    half = text_width(text, beat_size) / 2
+    x = min(max(above.x, frame.left + half), frame.right - half)
+    label = text_box(text, point(x, above.y), beat_size)
+    is_crowded = lions.any(other => other.label.overlaps(label.grown(4)))
+    if not is_crowded { lions.push(Lion { instant, text, label }) }
+  }
+
+  lions
 }
 
 // Stands on whichever side shows the lion better.
@@ -69,11 +90,10 @@ fn forest_bounds(dance: Dance, view: Camera) -> Box {
   Box.around(corners)
 }
 
-// Measures the head's leaps from shaft to shaft, near the floor. A figure that would crowd another
-// moves up the poles, or else is left out, as is one
-// whose gap is too small to hold it.
-fn measure_gaps(edit canvas: Canvas, camera: Camera, flights: [Flight]) {
-  var labels = List<Box>(), gaps = Set<(Spot, Spot)>()
+// Measures the head's leaps from shaft to shaft, near the floor. A figure that would crowd another,
+// or one of `labels`, moves up the poles or else is left out, as is one whose gap is too small.
+fn measure_gaps(edit canvas: Canvas, camera: Camera, flights: [Flight], take labels: List<Box>) {
+  var gaps = Set<(Spot, Spot)>()
   for flight in flights {
     gap = gap_between(flight.from, flight.to)
     if flight.role != :head or not flight.is_leap() or gaps.has(gap) { continue }
