@@ -26,6 +26,10 @@ pub type Dance {
   claim @beats.size > 0
   claim @beats[0].head_move is none and @beats[0].tail_move is none
 
+  // The head starts two squares in front of the tail, and both face the way that the lion lies.
+  claim is_straight(@beats[0].head, @beats[0].tail)
+    and @beats[0].head.facing == @beats[0].head.spine
+
   // Every landing has a pole by then, and every pole has had a landing.
   claim every at, beat in @beats {
     has_risen(@poles, beat.head.spot, at) and has_risen(@poles, beat.tail.spot, at)
