@@ -50,10 +50,14 @@ test "any routine's sheet shows as many poles as it scores" (spoken: List<Spoken
   poles = performance.dance.poles.size
   expect stage.count("class='pole'") == poles
   expect part_of(svg, "plan", "margin").count("class='pole'") == poles
-  expect part_of(svg, "score", "note").contains("aria-label='{poles} poles'")
+  expect part_of(svg, "score", "note").contains("aria-label='{poles.with_commas()} poles'")
   expect stage.contains("class='lion'")
   expect stage.contains("class='refused'") == (performance.mishap is not none)
   expect svg.contains("class='note'") == (performance.mishap is not none)
+}
+
+test "a score in the thousands is written with a comma" {
+  expect part_of(sheet_of("repeat 499 \{ leap 3 }"), "score", "note").contains("'1,000 poles'")
 }
 
 test "poles less than a pixel apart are all on the plan" {
