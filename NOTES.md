@@ -7,6 +7,14 @@
 - **Does a footfall mean each foot?** Here a dancer lands with both feet on one pole's plate.
 - **Does the tail finish when the head's move is impossible?** Here it does. The sheet shows the
   routine up to that move, as if it had ended there, with the refused move in red.
+- **Should a routine's length have a limit?** Here it has none, so a mistyped count runs until memory
+  ends. `repeat 100000000 { rear }` takes 4.5 GB. A limit would refuse it with a message.
+- **Should a vast dance be drawn more coarsely?** Here each pixel keeps its pole, so a dance that
+  covers an area gives a huge file: 300 MB for 90,000 poles, and 1.3 GB for a million. Thinning to a
+  fixed number of marks would keep it small, but would leave out poles that could be told apart.
+- **Should printing into the routine's file be refused?** Here only `-o` is checked. `poles r >> r`
+  adds the drawing to the routine. With `poles r > r`, the shell empties the routine before the
+  program starts, so it could only be reported. Either check needs leave to read /dev/stdout.
 
 ## Rules that must always hold
 1. Every landing has a pole, and a pole stands only where somebody has landed.
@@ -32,5 +40,5 @@
 - On the plan, the opening pose counts as a landing, and turning or rearing doesn't. A pole with two
   landings or more is gold.
 - The margin copies out 15 rows of the routine and 50 strokes of each tally, and says if there's more.
-- A refused leap of more than 6 squares is drawn as 6, but labelled with its true stretch.
+- A refused leap of more than 6 squares is drawn as 6, but its caption and any measurement are true.
 - Past 10,000 poles or arcs, those that fall on the same pixel are drawn once. The score is exact.

@@ -10,7 +10,8 @@ rises wherever a dancer lands, and the best routines need the fewest.
     echo 'rear, repeat 3 { leap }' | tmp/main > tmp/mine.svg
 
 The score goes to standard error. The exit code is 1 after an impossible move, which still gives a
-drawing, 2 if the routine can't be read, and 3 if the drawing can't be written.
+drawing, 2 if the routine can't be read or `-o` would overwrite it, and 3 if the drawing can't be
+written.
 
 ## The words
 
@@ -39,7 +40,8 @@ gaps and their total length, on fewer poles.
 
 ## How sure it is
 
-**Proved,** from the routine's words as they were read, to the dance and the score that are drawn:
+**Proved,** from the routine's words as they were read, to the dance and its score:
+- The head starts two squares in front of the tail, and both face ahead.
 - The head dances the routine's moves in order, as if each repeat were written out. The tail performs
   each of them on the next beat, including the last.
 - Each move takes a dancer where the table above says.
@@ -68,13 +70,15 @@ separate model of the dance, on about 50 fixed routines and on generated ones. T
   dance put it, to within a pixel, and each label is true.
 - the plan has each pole's landings, and gold on just those with two or more.
 - the margin has the true score and note, and only the refused move of the routine is red.
-- the pictures and the margin's lines stay on the page, and clear of one another.
+- the pictures and all the writing stay on the page, no picture runs into another or into the margin,
+  and no writing overlaps other writing.
 
-Past 10,000 poles, the tests cover the thinning and the file's size, and not where the marks are. The
-lion's looks and the letters' shapes were only checked by eye.
+Past 10,000 poles, the tests cover the thinning and the size of one straight dance's file, and not
+where the marks are. The lion's looks and the letters' shapes were only checked by eye.
 
 **Checked as it runs:** that each letter on the sheet has a shape, that each coordinate is finite, and
 any index or sum that the compiler couldn't prove safe. A failure there stops the program.
 
 A routine can be any length that memory holds. A million leaps in a row take about 400 MB, and from
-2 to 7 s depending on the machine.
+2 to 7 s depending on the machine. A dance that covers an area costs far more: 300 rows of 300 poles
+make a 300 MB file.

@@ -60,7 +60,7 @@ pub fn Camera.along(self, flight: Flight, progress: F64) -> Point {
 }
 
 // Up to this many poles or flights, each is drawn, for anyone who zooms in. Beyond it, those that
-// fall on the same pixel are drawn once, so that the file stops growing with the dance.
+// fall on the same pixel are drawn once, so that the page's area limits the file's size.
 const most_drawn_in_full = 10_000
 
 pub fn Camera.visible_spots(self, spots: [Spot]) -> List<Spot> {
