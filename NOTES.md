@@ -14,7 +14,7 @@
   fixed number of marks would keep it small, but would leave out poles that could be told apart.
 - **Should printing into the routine's file be refused?** Here only `-o` is checked. `poles r >> r`
   adds the drawing to the routine. With `poles r > r`, the shell empties the routine before the
-  program starts, so it could only be reported. Either check needs leave to read /dev/stdout.
+  program starts, so it could only be reported.
 
 ## Rules that must always hold
 1. Every landing has a pole, and a pole stands only where somebody has landed.
