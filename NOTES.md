@@ -1,20 +1,8 @@
 # Notes
 
 ## Open questions
-- **What is "the same daring"?** If it were only the number of leaps, four poles would always win,
-  by leaping to and fro over one gap. So the challenge also names how many different gaps were
-  leapt, and the leaps' total length.
-- **Does a footfall mean each foot?** Here a dancer lands with both feet on one pole's plate.
-- **Does the tail finish when the head's move is impossible?** Here it does. The sheet shows the
-  routine up to that move, as if it had ended there, with the refused move in red.
 - **Should a routine's length have a limit?** Here it has none, so a mistyped count runs until memory
   ends. `repeat 100000000 { rear }` takes 4.5 GB. A limit would refuse it with a message.
-- **Should a vast dance be drawn more coarsely?** Here each pixel keeps its pole, so a dance that
-  covers an area gives a huge file: 300 MB for 90,000 poles, and 1.3 GB for a million. Thinning to a
-  fixed number of marks would keep it small, but would leave out poles that could be told apart.
-- **Should printing into the routine's file be refused?** Here only `-o` is checked. `poles r >> r`
-  adds the drawing to the routine. With `poles r > r`, the shell empties the routine before the
-  program starts, so it could only be reported.
 
 ## Rules that must always hold
 1. Every landing has a pole, and a pole stands only where somebody has landed.
@@ -25,6 +13,10 @@
 6. The score counts each leap once and each pole once, however often the pole is used.
 
 ## Other rules
+- The same daring is the same number of leaps, number of different gaps and total length.
+- Both of a dancer's feet land on one pole.
+- The tail finishes its move when the head's next one is refused. The sheet shows the routine as if
+  it had ended there, with the refused move in red.
 - The costume's stretch is measured across the floor, from pole to pole. All poles are equally tall.
 - A leap is from 2 to 4,294,967,295 squares, and a repeat needs a count of at least 1 and something
   to repeat. Anything else is a mistake in the text, and gives no drawing.
@@ -33,6 +25,7 @@
 - The same routine always gives the same file.
 - `-o` never saves the drawing over the routine, and exits with 2 instead. If the routine is piped or
   typed in, its file isn't known, so `-o` refuses any file that reads as a routine and isn't blank.
+  Only `-o` is checked, and not the shell's `>` or `>>`.
 - The stage shows up to five lions, at the boldest beats that have room for a lion and its label.
   Longer leaps are bolder, and a rear comes between a leap of 2 and a leap of 3. Up to three beats
   get a close-up.
@@ -41,4 +34,5 @@
   landings or more is gold.
 - The margin copies out 15 rows of the routine and 50 strokes of each tally, and says if there's more.
 - A refused leap of more than 6 squares is drawn as 6, but its caption and any measurement are true.
-- Past 10,000 poles or arcs, those that fall on the same pixel are drawn once. The score is exact.
+- Past 10,000 poles or arcs, those that fall on the same pixel are drawn once. A vast dance isn't
+  drawn any more coarsely than that, and its score is exact.

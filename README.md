@@ -13,6 +13,13 @@ The score goes to standard error. The exit code is 1 after an impossible move, w
 drawing, 2 if the routine can't be read or `-o` would overwrite it, and 3 if the drawing can't be
 written.
 
+`-o` won't save the drawing over the routine, but that leaves two things unprotected:
+- The shell's `>` and `>>` aren't checked. `tmp/main r > r` empties the routine before the program
+  starts, and `tmp/main r >> r` adds the drawing to its end.
+- A piped routine's file isn't known, so `-o` then refuses any file that reads as a routine and isn't
+  blank. A file with a mistake in it doesn't read as one, so `sed s/lep/leap/ r | tmp/main -o r`
+  replaces it.
+
 ## The words
 
 | Word | What the dancer does |
