@@ -56,6 +56,17 @@ test "a routine that can't be read gives no drawing, and exits with 2" with scen
   })
 }
 
+const too_long: Str = "poles: the routine is too long: a dance may have 10,000 moves at most\n"
+
+test "a routine of more than 10,000 moves is refused" with scenarios {
+  with_tool(() => {
+    write_file("long", "repeat 100 \{ repeat 100 \{ rear } } turn left\n")
+    result = run_command("long")
+    expect result.exit_code == 2
+    expect result.stderr == too_long and result.stdout == ""
+  })
+}
+
 test "the drawing never replaces the routine" with scenarios {
   with_tool(() => {
     expect run_command("in -o in")
