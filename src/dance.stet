@@ -26,6 +26,9 @@ pub type Dance {
   claim @beats.size > 0
   claim @beats[0].head_move is none and @beats[0].tail_move is none
 
+  // The head dances 10,000 moves at most, and only the tail's last beat can follow them.
+  claim @beats.size <= if @beats[@beats.size - 1].head_move is none { 10_002 } else { 10_001 }
+
   // The head starts two squares in front of the tail, and both face the way that the lion lies.
   claim is_straight(@beats[0].head, @beats[0].tail)
     and @beats[0].head.facing == @beats[0].head.spine

@@ -1,6 +1,7 @@
 // These tests run the real main on a simulated machine.
 import server/scenarios { CommandResult, read_file, run_command, write_file }
-import ./model { Sample, text_of }
+import ./model { Sample, is_too_long, model, text_of }
+import ./moves { Move }
 
 fn with_tool(scene: fn()) {
   scenarios.run(main, autostart: false, files: [("in", "leap, leap\n")], scene)
@@ -64,6 +65,28 @@ test "a routine of more than 10,000 moves is refused" with scenarios {
     result = run_command("long")
     expect result.exit_code == 2
     expect result.stderr == too_long and result.stdout == ""
+  })
+}
+
+// The rears put the sample's last moves, and so any impossible one, on either side of the limit.
+test "a routine is too long just when it would dance a 10,001st move" (sample: Sample)
+    with scenarios {
+  with_tool(() => {
+    ending = sample.moves()
+    rears = each(10_000, 10_001, 10_002, 10_003) - ending.size
+    moves = List.filled(rears, Move.rear) + ending
+    write_file("long", "repeat {rears} \{ rear }\n{text_of(ending)}")
+    result = run_command("long -o out.svg")
+    if is_too_long(moves) {
+      expect result == CommandResult { exit_code: 2, stderr: too_long }
+      expect read_file("out.svg") is none
+    } else {
+      tracks = model(moves)
+      expect result.exit_code == if tracks.stop is none { 0 } else { 1 }
+      expect result.stderr.lines()[0] == tracks.score().summary()
+      expect result.stderr.contains("Beat {tracks.danced.size + 1}: ") == (tracks.stop is not none)
+      expect read_file("out.svg") is some(svg) and svg.ends_with("</svg>\n")
+    }
   })
 }
 

@@ -60,6 +60,11 @@ pub fn model(routine: [Move]) -> Tracks {
   tracks
 }
 
+// There's a move after the first 10,000, and those are all possible.
+pub fn is_too_long(routine: [Move]) -> Bool {
+  routine.size > 10_000 and model(routine[..10_000]).stop is none
+}
+
 pub fn Tracks.last_beat(self) -> Int {
   if @danced.is_empty() { 0 } else { @danced.size + 1 }
 }
