@@ -1,16 +1,20 @@
 # Notes
 
 ## Open questions
-- **Should a routine's length have a limit?** Here it has none, so a mistyped count runs until memory
-  ends. `repeat 100000000 { rear }` takes 4.5 GB. A limit would refuse it with a message.
+None.
 
 ## Rules that must always hold
 1. Every landing has a pole, and a pole stands only where somebody has landed.
 2. No pole holds both dancers at once.
 3. The dancers are never farther apart than the costume allows.
 4. The tail performs each move one beat after the head, and never skips one.
-5. A move is refused only if it's impossible. The dance ends there, and the margin says why.
+5. Within the limit, a move is refused only if it's impossible. The dance ends there, and the margin
+   says why.
 6. The score counts each leap once and each pole once, however often the pole is used.
+7. No routine makes the lion dance more than 10,000 moves, and none is refused as too long unless it
+   would.
+8. The limit changes nothing for a routine that's within it.
+9. A routine that's refused as too long writes nothing but its message.
 
 ## Other rules
 - The same daring is the same number of leaps, number of different gaps and total length.
@@ -26,6 +30,8 @@
 - `-o` never saves the drawing over the routine, and exits with 2 instead. If the routine is piped or
   typed in, its file isn't known, so `-o` refuses any file that reads as a routine and isn't blank.
   Only `-o` is checked, and not the shell's `>` or `>>`.
+- A file whose routine is too long is still a routine, and `-o` protects it. If that's also the
+  routine being danced, the message is that it's too long, since there's no drawing to save.
 - The stage shows up to five lions, at the boldest beats that have room for a lion and its label.
   Longer leaps are bolder, and a rear comes between a leap of 2 and a leap of 3. Up to three beats
   get a close-up.

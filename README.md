@@ -10,8 +10,8 @@ rises wherever a dancer lands, and the best routines need the fewest.
     echo 'rear, repeat 3 { leap }' | tmp/main > tmp/mine.svg
 
 The score goes to standard error. The exit code is 1 after an impossible move, which still gives a
-drawing, 2 if the routine can't be read or `-o` would overwrite it, and 3 if the drawing can't be
-written.
+drawing, 2 if the routine can't be read, is too long or would be overwritten by `-o`, and 3 if the
+drawing can't be written.
 
 `-o` won't save the drawing over the routine, but that leaves two things unprotected:
 - The shell's `>` and `>>` aren't checked. `tmp/main r > r` empties the routine before the program
@@ -45,6 +45,22 @@ A move is impossible if it would:
 The margin circles leaps over poles. To beat a friend, match their leaps, their number of different
 gaps and their total length, on fewer poles.
 
+## The limit
+
+A dance may have 10,000 moves at most. They're the head's moves, with repeats written out, so turns
+and rears count and the tail's last beat doesn't. If the first 10,000 are all possible and there's
+another, the whole routine is refused, with no score and no drawing. An impossible move among them
+ends the dance as usual, however large the counts are. A mistake in the text is reported first.
+
+The longest dances cost about this much:
+
+| 10,000 moves | Time | Memory | File |
+|-|-|-|-|
+| leaps in a row, on 20,002 poles | 0.1 s | 25 MB | 6 MB |
+| rows of leaps that cover an area, on about as many | 0.5 s | 140 MB | 45 MB |
+
+The routine's text has no limit, and is read whole. Repeats nested 100,000 deep can take 4 s.
+
 ## How sure it is
 
 **Proved,** from the routine's words as they were read, to the dance and its score:
@@ -54,18 +70,21 @@ gaps and their total length, on fewer poles.
 - Each move takes a dancer where the table above says.
 - Every landing has a pole, and every pole has had a landing.
 - At the end of every beat, the dancers are on different poles, at most 2.5 m apart.
-- A move is refused exactly when it's impossible in one of those three ways. That's only ever a leap:
-  of more than 3 ahead, of more than 4 sideways, or of any length backward.
-- The dance stops at the first such move, and otherwise runs to the routine's end. The refused move
-  changes nothing. Its beat, its place in the routine, its fault, where the head would have landed
-  and where the tail stood are all recorded truly.
+- Within the limit, a move is refused exactly when it's impossible in one of those three ways. That's
+  only ever a leap: of more than 3 ahead, of more than 4 sideways, or of any length backward.
+- No dance has more than 10,000 moves. A routine is refused as too long exactly when its first 10,000
+  moves are possible and it has another.
+- Any other routine's dance stops at its first impossible move, or else runs to the routine's end. The
+  refused move changes nothing. Its beat, its place in the routine, its fault, where the head would
+  have landed and where the tail stood are all recorded truly.
 - The score is that dance's: one leap for each of the head's, one gap for each pair of poles that it
   leapt between in either direction, the leaps' total length in squares, and one pole for each that
   rose.
 
-It's also proved that a longer leap ranks as bolder, with a rear between a leap of 2 and one of 3, and
-that nothing is saved until the check against overwriting the routine has passed. That check itself,
-and the choice of which beats to ink, are only tested.
+It's also proved that a longer leap ranks as bolder, with a rear between a leap of 2 and one of 3, that
+a routine that's too long has no drawing saved or printed, and that nothing is saved until the check
+against overwriting the routine has passed. That check itself, the choice of which beats to ink, and
+that a routine that's too long writes just its message, are only tested.
 
 The proofs stop before any text is read or written, and before anything is drawn. They're about runs
 that finish, so they don't rule out a crash or running out of memory.
@@ -80,12 +99,8 @@ separate model of the dance, on about 50 fixed routines and on generated ones. T
 - the pictures and all the writing stay on the page, no picture runs into another or into the margin,
   and no writing overlaps other writing.
 
-Past 10,000 poles, the tests cover the thinning and the size of one straight dance's file, and not
+Past 10,000 poles, the tests cover the thinning and the sizes of two dances' files, and not
 where the marks are. The lion's looks and the letters' shapes were only checked by eye.
 
 **Checked as it runs:** that each letter on the sheet has a shape, that each coordinate is finite, and
 any index or sum that the compiler couldn't prove safe. A failure there stops the program.
-
-A routine can be any length that memory holds. A million leaps in a row take about 400 MB, and from
-2 to 7 s depending on the machine. A dance that covers an area costs far more: 300 rows of 300 poles
-make a 300 MB file.

@@ -4,6 +4,7 @@ import ./floor { Heading, Spot, turned }
 import ./moves { Dancer, Move, Role }
 
 pub const costume_squares = 5
+pub const max_moves = 10_000
 
 // Where the dancers are when a beat ends, and the moves that brought them there. A dancer with no
 // move holds still, as the tail does on the first beat and the head does on the last.
@@ -144,6 +145,7 @@ pub fn Dance.last_beat(self) -> Beat { @beats[@beats.size - 1] }
 
 // Adds a beat on which the head performs the move, or else says why it can't and changes nothing.
 pub fn Dance.perform(edit self, move: Move) -> Refusal? {
+  proved require @beats.size <= max_moves
   spec before = (old self).last_beat()
   claim result == refusal_of(before, move)
 

@@ -2,7 +2,8 @@
 import cli
 import io
 import system
-import ./performance { perform }
+import ./dance { max_moves }
+import ./performance { TooLong, perform }
 import ./routine
 import ./sheet { draw_sheet }
 
@@ -65,6 +66,10 @@ fn main() -> u8 {
   claim before io.save_or_print(path, _) { would_overwrite(_, path) returned false }
   claim never uses files except [read_source, would_overwrite, io.save_or_print]
 
+  // A routine that's too long gets no drawing and no score.
+  claim before io.save_or_print(_, _) { perform returned _ }
+  claim before io.print_error(_) { perform returned _ }
+
   options = cli.read<Options>("poles") catch e { return cli.report(e) }
   source = read_source(options.routine?.path()) catch e { return report(bad_input, "{e}") }
 
@@ -73,13 +78,17 @@ fn main() -> u8 {
     return report(bad_input, "line {e.line}, column {e.column}: {e.message}")
   }
 
+  performance = perform(parsed) catch TooLong(_) {
+    limit = "a dance may have {max_moves.with_commas()} moves at most"
+    return report(bad_input, "the routine is too long: {limit}")
+  }
+
   out = options.out?.path()
   is_same = would_overwrite(source, out) catch e { return report(lost_output, "{e}") }
   if is_same {
     return report(bad_input, "the drawing would overwrite the routine")
   }
 
-  performance = perform(parsed)
   svg = draw_sheet(performance)
   io.save_or_print(out, add => add(svg)) catch e {
     return report(lost_output, "the drawing wasn't written: {e}")

@@ -90,6 +90,54 @@ test "a routine is too long just when it would dance a 10,001st move" (sample: S
   })
 }
 
+test "a runaway routine is refused, and its file is neither made nor changed" with scenarios {
+  with_tool(() => {
+    text = each(
+      "repeat 1000 \{ repeat 1000 \{ repeat 1000 \{ step } } }\n",
+      "repeat 10001 \{ step }\n",
+      "repeat 10000 \{ rear } leap 4\n",
+    )
+
+    write_file("long", text)
+    arguments = each("long", "long -o new", "long -o in", "long -o long", "-o in", "-o nowhere/new")
+    expect run_command(arguments, input: text) == CommandResult { exit_code: 2, stderr: too_long }
+    expect read_file("new") is none and read_file("in") == "leap, leap\n"
+    expect read_file("long") == text
+  })
+}
+
+test "an impossible move within the limit ends the dance, however long the routine is"
+    with scenarios {
+  with_tool(() => {
+    (text, note) = each(
+      ("repeat 9999 \{ rear } leap 4", "Beat 10000: leap 4 would put the dancers 3.0 m apart"),
+      ("repeat 9000000000000000000 \{ leap, turn left }", "Beat 5: leap 2 would land the head"),
+    )
+
+    result = run_command("", input: text)
+    expect result.exit_code == 1 and result.stderr.contains(note)
+    expect result.stdout.ends_with("</svg>\n")
+  })
+}
+
+test "a mistake is reported first, even after too many moves" with scenarios {
+  with_tool(() => {
+    expect run_command("", input: "repeat 10001 \{ step }\nturn") == CommandResult {
+      exit_code: 2,
+      stderr: "poles: line 2, column 5: `turn` needs `left` or `right`\n",
+    }
+  })
+}
+
+test "a routine that's too long is kept like any other" with scenarios {
+  with_tool(() => {
+    write_file("long", "repeat 10001 \{ step }")
+    expect run_command("-o long", input: "leap")
+      == CommandResult { exit_code: 2, stderr: "poles: the drawing would overwrite the routine\n" }
+    expect read_file("long") == "repeat 10001 \{ step }"
+  })
+}
+
 test "the drawing never replaces the routine" with scenarios {
   with_tool(() => {
     expect run_command("in -o in")

@@ -1,7 +1,8 @@
-// Dances a routine to its end, or up to its first impossible move.
-import ./dance { Dance, Refusal, costume_squares, is_possible, refusal_of }
-import ./floor { metres_per_square }
-import ./moves { Move }
+// Dances a routine to its end, or up to its first impossible move, unless that takes too many
+// moves.
+import ./dance { Dance, Refusal, costume_squares, is_possible, max_moves, refusal_of }
+import ./floor { Spot, metres_per_square, turned }
+import ./moves { Dancer, Move }
 import ./routine { Routine }
 import ./score { Score, is_score_of, tally }
 
@@ -16,23 +17,62 @@ pub type Performance {
   pub readonly mishap: Mishap?,
 }
 
+// The routine has another move after the most that a dance may have.
+pub data TooLong {}
+
+// How the head would be turned after the first `count` moves. Its place doesn't affect what's
+// possible, and so is left out.
+spec fn bearing_after(moves: [(Move, Int)], count: Int) -> Dancer {
+  decreases count
+
+  if not 0 < count <= moves.size {
+    return Dancer { spot: Spot { x: 0, y: 0 }, facing: :east, spine: :east }
+  }
+
+  before = bearing_after(moves, count - 1)
+  match moves[count - 1].0 {
+    :turn(side) => Dancer { ..before, facing: turned(before.facing, side) }
+    :wheel(side) => Dancer {
+      ..before,
+      facing: turned(before.facing, side),
+      spine: turned(before.spine, side),
+    }
+    :step | :leap(_) | :rear => before
+  }
+}
+
 pub fn perform(take routine: Routine) -> Performance {
   spec moves = (old routine).written_out()
+
+  // A routine is too long exactly when its first 10,000 moves are possible and it has another.
+  claim fails
+    == (moves.size > 10_000
+      and every at in 0..10_000 { is_possible(bearing_after(moves, at), moves[at].0) })
+
   spec beats = result.dance.beats
   spec danced = if result.mishap is some(stop) { stop.beat - 1 } else { moves.size }
-  claim result.routine == old routine
-  claim is_score_of(result.score, result.dance)
+  claim if succeeds {
+    result.routine == old routine and is_score_of(result.score, result.dance)
+  }
 
   // The head dances the routine's moves in order, and then the tail needs one beat more.
-  claim 0 <= danced <= moves.size and beats.size == if danced == 0 { 1 } else { danced + 2 }
-  claim every at in 0..danced { beats[at + 1].head_move == moves[at].0 }
+  claim if succeeds {
+    0 <= danced <= moves.size and beats.size == if danced == 0 { 1 } else { danced + 2 }
+  }
+
+  claim if succeeds {
+    every at in 0..danced { beats[at + 1].head_move == moves[at].0 }
+  }
 
   // The tail is never left a move behind.
-  claim result.dance.last_beat().head_move is none
+  claim if succeeds { result.dance.last_beat().head_move is none }
 
   // There's a mishap exactly when a move is impossible, and it names the first such move.
-  claim every at in 0..danced { is_possible(beats[at].head, moves[at].0) }
-  claim if result.mishap is some(stop) {
+  claim if succeeds {
+    every at in 0..danced { is_possible(beats[at].head, moves[at].0) }
+  }
+
+  claim if succeeds and result.mishap is some(stop) {
     danced < moves.size
       and stop.move == moves[danced].0
       and stop.cue == moves[danced].1
@@ -41,7 +81,7 @@ pub fn perform(take routine: Routine) -> Performance {
   }
 
   // The sheet draws a refused move from the last pose, so that has to agree with the note.
-  claim if result.mishap is some(stop) {
+  claim if succeeds and result.mishap is some(stop) {
     stop.refusal.landing == result.dance.last_beat().head.after(stop.move, :head).spot
       and stop.refusal.tail == result.dance.last_beat().tail.spot
   }
@@ -54,8 +94,14 @@ pub fn perform(take routine: Routine) -> Performance {
     invariant every at in 0..dance.beats.size - 1 {
       dance.beats[at + 1].head_move == moves[at].0
         and is_possible(dance.beats[at].head, moves[at].0)
+        and is_possible(bearing_after(moves, at), moves[at].0)
     }
 
+    invariant dance.last_beat().head.facing == bearing_after(moves, dance.beats.size - 1).facing
+    invariant dance.last_beat().head.spine == bearing_after(moves, dance.beats.size - 1).spine
+
+    // Beat 0 is the opening pose, so this move's number is the count of the beats so far.
+    if dance.beats.size > max_moves { fail TooLong {} }
     if dance.perform(move) is some(refusal) {
       mishap = Mishap { refusal, move, beat: dance.beats.size, cue }
       break

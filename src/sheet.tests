@@ -1,5 +1,5 @@
 import ./canvas { Point }
-import ./model { Sample, gallery, text_of }
+import ./model { Sample, gallery, moves_of, text_of }
 import ./performance { perform }
 import ./routine { parse }
 import ./scene { role_of }
@@ -196,9 +196,13 @@ type Digits = Int where 0 <= it <= 4
 type Rounds = Int where 1 <= it <= 60
 
 fn Journey.text(self) -> Text {
-  var text = "repeat {Int(10).pow(@wait_digits)} \{ rear }\n"
-  for (stride, rounds) in @legs { text.add("repeat {rounds} \{ {stride.words} }\n") }
-  text + @last.words
+  var travel = ""
+  for (stride, rounds) in @legs { travel.add("repeat {rounds} \{ {stride.words} }\n") }
+  travel.add(@last.words)
+
+  // The longest wait ends the journey on the last beat that a dance may have.
+  wait = min(Int(10).pow(@wait_digits), 10_000 - moves_of(travel).size)
+  "repeat {wait} \{ rear }\n{travel}"
 }
 
 test "however far a dance goes, its writing is clear of the margin and of other writing" (

@@ -68,8 +68,25 @@ expect_text out '</svg>'
 expect_exit 2 "$PROGRAM" missing
 expect_text err 'no such file or folder'
 
-# A vast dance is scored exactly, and its drawing stays under 10 MB.
-printf 'repeat 200000 { leap 3 }\n' > in
+# A runaway routine is refused with just its message.
+printf 'repeat 1000 { repeat 1000 { repeat 1000 { step } } }\n' > in
+expect_exit 2 "$PROGRAM" in
+echo 'poles: the routine is too long: a dance may have 10,000 moves at most' | cmp - err
+[ ! -s out ]
+
+# The longest straight dance is scored exactly, and its drawing stays under 10 MB.
+printf 'repeat 10000 { leap 3 }\n' > in
 expect_exit 0 "$PROGRAM" in
-expect_text err 'on 400,002 poles'
+expect_text err 'on 20,002 poles'
 [ "$(wc -c < out)" -lt 10000000 ]
+
+# One that covers an area has far more to draw, and stays under 50 MB.
+cat > in <<'END'
+repeat 50 {
+  repeat 97 { leap 3 } wheel left, leap 3, wheel left
+  repeat 97 { leap 3 } wheel right, leap 3, wheel right
+}
+END
+expect_exit 0 "$PROGRAM" in
+expect_text err '9,800 leaps'
+[ "$(wc -c < out)" -lt 50000000 ]
