@@ -1,5 +1,11 @@
+import ./flights { Camera }
+import ./floor { turned }
 import ./ink { crimson, scarlet }
-import ./viewer { Axes, Mark, sheet_of }
+import ./moments { distinct_instants }
+import ./performance { perform }
+import ./routine { parse }
+import ./studies { side_view }
+import ./viewer { Axes, Mark, read_svg, sheet_of }
 
 fn figure_with(head: Point) -> Figure {
   Figure {
@@ -36,7 +42,7 @@ fn along(line: [Point]) -> List<Point> {
   List
     .filled_by(
       line.size - 1,
-      at => List.filled_by(21, n => line[at].mix(line[at + 1], F64(n) / 20)),
+      at => List.filled_by(11, n => line[at].mix(line[at + 1], F64(n) / 10)),
     )
     .flat_map(stretch => stretch)
 }
@@ -55,23 +61,80 @@ fn cloth_of(lion: Mark) -> (Int, List<Point>) {
   (at, points_on(lion, lion.children[at]))
 }
 
-// Each goes from the hip to the cuff, and then round the paw.
+// Each goes through the hip, the knee and the cuff, and then round the paw.
 fn legs_of(lion: Mark, athlete: Mark) -> List<List<Point>> {
   legs = athlete.paths().filter(path => path.get("stroke-width") == "19")
   paws = athlete.paths().filter(path => path.get("fill") == crimson or path.get("fill") == scarlet)
   expect legs.size == 2 and paws.size == 2
-  List.filled_by(2, n => along(points_on(lion, legs[n]) + points_on(lion, paws[n])))
+  List.filled_by(2, n => points_on(lion, legs[n]) + points_on(lion, paws[n]))
 }
 
 fn expect_no_leg_on_cloth(lion: Mark) {
   (cloth_at, cloth) = cloth_of(lion)
   for mark in lion.children[cloth_at..] {
     if mark.get("class") != "athlete" { continue }
-    for leg in legs_of(lion, mark) { expect not leg.any(p => is_inside(p, cloth)) }
+    for leg in legs_of(lion, mark) { expect not along(leg).any(p => is_inside(p, cloth)) }
   }
 }
 
 test "the trailing leg isn't on top of the cloth when the lion leaps away from us" {
   stage = sheet_of("wheel left, leap 3, leap 2, rear, leap 3").group("stage")
   expect_no_leg_on_cloth(stage.group("lion"))
+}
+
+// A figure depends only on how the lion lies and faces, its last two moves, and the camera. So
+// these are all that any routine can give, on the stage or in a close-up.
+fn every_figure() -> List<Figure> {
+  moves: List<Text> = [
+    "step", "leap 2", "leap 3", "leap 4", "turn left", "turn right", "wheel left", "wheel right",
+    "rear",
+  ]
+  var figures = Map<Text, Figure>()
+  for bearing in 0..16 {
+    opening = "wheel left ".repeat(bearing / 4) + "turn left ".repeat(bearing % 4)
+    for pair in moves.flat_map(first => moves.map(second => "{first} {second}")) {
+      dance = perform(parse(opening + pair)).dance
+      for instant in distinct_instants(dance) {
+        spine = dance.beats[instant.beat].head.spine
+        cameras = [spine, turned(spine, :left), turned(spine, :right)].map(
+          across => side_view(spine, across)
+        )
+        for camera in cameras + [Camera.oblique(:left), Camera.oblique(:right)] {
+          figure = instant.figure(camera)
+          lead = figure.lead()
+          figures["{figure.head_stance} {figure.tail_stance} {lead.x.round()} {lead.y.round()}"] =
+            figure
+        }
+      }
+    }
+  }
+
+  figures.values()
+}
+
+fn drawn(figure: Figure) -> Mark {
+  var canvas = Canvas.new()
+  draw_lion(edit canvas, figure)
+  read_svg(canvas.svg(1, 1, "")).group("lion")
+}
+
+fn distance_to(line: [Point], p: Point) -> F64 {
+  line.map(other => (other - p).length()).min() else panic("the line is empty")
+}
+
+// A leg that's behind the cloth might still stick out through its back, or not come out at all.
+test "whichever way the lion travels, its legs come out from beneath the cloth" {
+  for figure in every_figure() {
+    lion = drawn(figure)
+    expect_no_leg_on_cloth(lion)
+
+    (_, cloth) = cloth_of(lion)
+    ridge = along(cloth[..cloth.size / 2])
+    hem = along(cloth[cloth.size / 2..cloth.size - 1])
+    for leg in lion.groups("athlete").flat_map(athlete => legs_of(lion, athlete)) {
+      (hip, knee) = (leg[0], leg[1])
+      expect distance_to(hem, hip) < distance_to(ridge, hip) and not is_inside(knee, cloth)
+      expect along(leg).all(p => distance_to(ridge, p) > 8)
+    }
+  }
 }

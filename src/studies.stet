@@ -59,7 +59,7 @@ fn boldest_of_each_kind(instants: [Instant], count: Size) -> List<Instant> {
 }
 
 // Sees a leap go from left to right, and keeps the tail on the left even if the leap is sideways.
-fn side_view(spine: Heading, across: Heading) -> Camera {
+pub fn side_view(spine: Heading, across: Heading) -> Camera {
   away = turned(across, :left)
   depth = point(if spine == turned(across, :right) { -0.58 } else { 0.58 }, -0.24)
   Camera {

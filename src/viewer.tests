@@ -17,8 +17,10 @@ pub data Mark { tag: Text, axes: Axes, children: List<Mark> }
 
 pub fn sheet_for(moves: [Move]) -> Mark { sheet_of(text_of(moves)) }
 
-pub fn sheet_of(routine: Str) -> Mark {
-  lines = draw_sheet(perform(parse(routine))).lines().map(line => "{line}")
+pub fn sheet_of(routine: Str) -> Mark { read_svg(draw_sheet(perform(parse(routine)))) }
+
+pub fn read_svg(svg: Str) -> Mark {
+  lines = svg.lines().map(line => "{line}")
   page = Axes { origin: point(0, 0), x: point(1, 0), y: point(0, 1) }
   var open: List<Mark> = [Mark { tag: lines[0], axes: page, children: [] }]
   for line in lines[1..] {
