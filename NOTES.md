@@ -35,6 +35,7 @@ None.
 - The stage shows up to five lions, at the boldest beats that have room for a lion and its label.
   Longer leaps are bolder, and a rear comes between a leap of 2 and a leap of 3. Up to three beats
   get a close-up.
+- Whichever way the lion travels, both dancers' legs come out from beneath the cloth.
 - Only the head's leaps are measured. A figure that has no room is left out.
 - On the plan, the opening pose counts as a landing, and turning or rearing doesn't. A pole with two
   landings or more is gold.

@@ -99,8 +99,11 @@ separate model of the dance, on about 50 fixed routines and on generated ones. T
 - the pictures and all the writing stay on the page, no picture runs into another or into the margin,
   and no writing overlaps other writing.
 
+Other tests draw the lion in every figure that a routine can give it, and check that the legs come out
+from beneath the cloth.
+
 Past 10,000 poles, the tests cover the thinning and the sizes of two dances' files, and not
-where the marks are. The lion's looks and the letters' shapes were only checked by eye.
+where the marks are. The rest of the lion's looks, and the letters' shapes, were only checked by eye.
 
 **Checked as it runs:** that each letter on the sheet has a shape, that each coordinate is finite, and
 any index or sum that the compiler couldn't prove safe. A failure there stops the program.

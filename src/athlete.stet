@@ -1,6 +1,8 @@
 // The dancers' bodies. Sizes are in centimetres, from the pole's plate, with the dancer facing
 // right.
-import ./canvas { Canvas, Pen, Placement, Point, closed_curve, curve, oval, point, polyline }
+import ./canvas {
+  Canvas, Pen, Placement, Point, closed_curve, curve, direction, oval, point, polyline,
+}
 import ./ink {
   amber, black, crimson, draw_band, draw_dot, draw_fur, gold, jade, outline, scarlet, white,
 }
@@ -94,6 +96,17 @@ pub fn pose_for(role: Role, stance: Stance) -> Pose {
       far_leg: limb(4, -49, -3, -9),
     }
   }
+}
+
+// Swings the trailing leg down and forward from the hip.
+pub fn Pose.with_leg_lowered(self, radians: F64) -> Pose {
+  turn = direction(-radians)
+  far_leg = Limb {
+    joint: @hip + (@far_leg.joint - @hip).rotate(turn),
+    end: @hip + (@far_leg.end - @hip).rotate(turn),
+  }
+
+  Pose { ..self, far_leg }
 }
 
 const skin: Str = "#e3a877"

@@ -1,7 +1,7 @@
 // The whole lion: two dancers, the head, and the cloth that joins them. The near hem is lifted, so
 // that the dancers can be seen at work. Sizes are in centimetres, with the lion facing right.
 import math { pi }
-import ./athlete { Stance, draw_athlete, pose_for }
+import ./athlete { Pose, Stance, draw_athlete, pose_for }
 import ./canvas { Box, Canvas, Pen, Placement, Point, closed_curve, curve, point }
 import ./ink { amber, crimson, draw_dot, draw_fur, gold, jade, outline, scarlet }
 import ./lion_head { draw_lion_head }
@@ -47,33 +47,44 @@ pub fn Figure.bounds(self) -> Box {
 }
 
 pub fn draw_lion(edit canvas: Canvas, figure: Figure) {
-  head_pose = pose_for(:head, figure.head_stance)
   tail_pose = pose_for(:tail, figure.tail_stance)
   (degrees, gape) = carriage(figure.head_stance)
-  cloth = Cloth { rump: tail_pose.hip + point(-12, -16), neck: figure.mask() + point(-22, -18) }
+  cloth = Cloth { rump: tail_pose.hip + point(-12, -16), neck: figure.mask() + point(-22, -25) }
+  head_pose = pose_under(cloth, figure.head_stance)
   placement = Placement {
     at: figure.tail,
     scale: figure.scale / 100,
     is_mirrored: figure.is_mirrored(),
   }
 
+  // Both dancers go between the lining and the cloth, so that they're inside the costume.
   canvas.placed("lion", placement, (edit lion) => {
     draw_lining(edit lion, cloth)
     draw_athlete(edit lion, point(0, 0), tail_pose)
+    draw_athlete(edit lion, figure.lead(), head_pose)
     draw_plume(edit lion, cloth.rump)
     draw_cloth(edit lion, cloth)
-    draw_athlete(edit lion, figure.lead(), head_pose)
     draw_lion_head(edit lion, Placement { at: figure.mask(), degrees }, gape)
   })
 }
 
+// Where the cloth hangs steeply behind a leaping head dancer, his trailing leg hangs with it.
+fn pose_under(cloth: Cloth, stance: Stance) -> Pose {
+  pose = pose_for(:head, stance)
+  if stance is :flying { pose.with_leg_lowered(cloth.steepness() * 1.5) } else { pose }
+}
+
 data Cloth { rump: Point, neck: Point }
 
-// The cloth arches over the tail dancer's back, and sweeps up to the head.
+// How far the climb from the rump to the neck exceeds a gentle one, in radians.
+fn Cloth.steepness(self) -> F64 { max((@rump.y - @neck.y).atan2(@neck.x - @rump.x) - 0.5, 0) }
+
+// The cloth arches over the tail dancer's back, and sweeps up to the head. A steep one bows
+// backward, to leave room for the head dancer.
 fn Cloth.spine(self, along: F64) -> Point {
   span = @neck.x - @rump.x
-  back = @rump + point(span * 0.18, -66)
-  withers = @neck + point(-span * 0.38, 42)
+  back = @rump + point(span * 0.18, -66) + point(-50, -50) * @steepness()
+  withers = @neck + point(-span * 0.38, 18) + point(-100, -30) * @steepness()
   middle = back.mix(withers, along)
   @rump.mix(back, along).mix(middle, along).mix(middle.mix(withers.mix(@neck, along), along), along)
 }
@@ -83,7 +94,7 @@ fn Cloth.spine(self, along: F64) -> Point {
 fn Cloth.at(self, along: F64, down: F64) -> Point {
   forward = (@spine(along + 0.02) - @spine(along - 0.02)).normalize_or_zero()
   ripple = (along * 5 * pi).sin() * 1.6 * (down + 1.6)
-  @spine(along) + forward.perpendicular() * (down * (17 + 9 * along) + ripple)
+  @spine(along) + forward.perpendicular() * (down * (17 + 3 * along) + ripple)
 }
 
 fn Cloth.line(self, down: F64) -> List<Point> { List.filled_by(17, n => @at(F64(n) / 16, down)) }

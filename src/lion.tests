@@ -89,6 +89,9 @@ fn every_figure() -> List<Figure> {
     "step", "leap 2", "leap 3", "leap 4", "turn left", "turn right", "wheel left", "wheel right",
     "rear",
   ]
+
+  // The cameras zoom to 100 pixels a metre, so that the SVG's rounding doesn't matter.
+  metre = Box { left: 0, top: 0, right: 1, bottom: 1 }
   var figures = Map<Text, Figure>()
   for bearing in 0..16 {
     opening = "wheel left ".repeat(bearing / 4) + "turn left ".repeat(bearing % 4)
@@ -100,7 +103,7 @@ fn every_figure() -> List<Figure> {
           across => side_view(spine, across)
         )
         for camera in cameras + [Camera.oblique(:left), Camera.oblique(:right)] {
-          figure = instant.figure(camera)
+          figure = instant.figure(camera.fitted(metre, metre.grown(50), 100))
           lead = figure.lead()
           figures["{figure.head_stance} {figure.tail_stance} {lead.x.round()} {lead.y.round()}"] =
             figure
@@ -136,5 +139,13 @@ test "whichever way the lion travels, its legs come out from beneath the cloth" 
       expect distance_to(hem, hip) < distance_to(ridge, hip) and not is_inside(knee, cloth)
       expect along(leg).all(p => distance_to(ridge, p) > 8)
     }
+  }
+}
+
+test "the cloth stays inside the lion's bounds, however it arches" {
+  for figure in every_figure() {
+    lion = drawn(figure)
+    cloth = Box.around(lion.children[cloth_of(lion).0].points())
+    expect figure.bounds().joined(cloth) == figure.bounds()
   }
 }
