@@ -1,6 +1,6 @@
 import ./flights { Camera }
 import ./floor { turned }
-import ./ink { crimson, scarlet }
+import ./ink { crimson, jade, scarlet }
 import ./moments { distinct_instants }
 import ./performance { perform }
 import ./routine { parse }
@@ -148,4 +148,38 @@ test "the cloth stays inside the lion's bounds, however it arches" {
     cloth = Box.around(lion.children[cloth_of(lion).0].points())
     expect figure.bounds().joined(cloth) == figure.bounds()
   }
+}
+
+// The far arm and then the near one, each through its shoulder, its elbow and its hand.
+fn tail_arms_of(lion: Mark) -> List<List<Point>> {
+  arms = lion.groups("athlete")[0]
+    .paths()
+    .filter(path => path.get("stroke") == "#e3a877" and path.get("stroke-width") == "7")
+  expect arms.size == 2
+  arms.map(arm => points_on(lion, arm))
+}
+
+fn head_sash_of(lion: Mark) -> List<Point> {
+  lion.groups("athlete")[1]
+    .paths()
+    .filter(path => path.get("stroke") == jade)
+    .flat_map(path => along(points_on(lion, path)))
+}
+
+// The hem on the far side, which hangs lower than the near one.
+fn far_hem_of(lion: Mark) -> List<Point> {
+  hem = lion.paths().first_where(path => path.get("stroke") == "#eadfcb")
+    else panic("there's no hem")
+  along(points_on(lion, hem))
+}
+
+fn holds(arms: [List<Point>], line: [Point]) -> Bool {
+  arms.all(arm => distance_to(line, arm[2]) < 2)
+}
+
+const forest: [u8] = embed "../routines/forest.lion"
+
+test "the tail dancer holds something in each of the forest's close-ups" {
+  lion = sheet_of(forest.utf8_lossy()).group("studies").groups("study")[each(0..3)].group("lion")
+  expect holds(tail_arms_of(lion), head_sash_of(lion) + far_hem_of(lion))
 }
