@@ -183,3 +183,32 @@ test "the tail dancer holds something in each of the forest's close-ups" {
   lion = sheet_of(forest.utf8_lossy()).group("studies").groups("study")[each(0..3)].group("lion")
   expect holds(tail_arms_of(lion), head_sash_of(lion) + far_hem_of(lion))
 }
+
+fn bones_of(arm: [Point]) -> Point {
+  point((arm[1] - arm[0]).length(), (arm[2] - arm[1]).length())
+}
+
+test "the tail dancer grips the sash if he can reach it, or else the hem, with arms of his own length" {
+  var on_sash = 0, on_hem = 0
+  for figure in every_figure() {
+    lion = drawn(figure)
+    arms = tail_arms_of(lion)
+    Pose { shoulder, arm, .. } = pose_for(:tail, figure.tail_stance)
+    near = bones_of([shoulder, arm.joint, arm.end])
+    far = bones_of([shoulder, arm.joint + point(4, -7), arm.end + point(8, -6)])
+    expect (bones_of(arms[0]) - far).length() < 0.3 and (bones_of(arms[1]) - near).length() < 0.3
+    expect arms.all(drawn_arm => (drawn_arm[0] - shoulder).length() < 0.1)
+
+    // Within a centimetre of his full reach, either will do.
+    sash = head_sash_of(lion)
+    to_spare = min(near.x + near.y, far.x + far.y) - distance_to(sash, shoulder)
+    if holds(arms, sash) and to_spare > -1 {
+      on_sash += 1
+    } else {
+      expect to_spare < 1 and holds(arms, far_hem_of(lion))
+      on_hem += 1
+    }
+  }
+
+  expect on_sash > 100 and on_hem > 100
+}
