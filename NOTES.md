@@ -36,6 +36,9 @@ None.
   Longer leaps are bolder, and a rear comes between a leap of 2 and a leap of 3. Up to three beats
   get a close-up.
 - Whichever way the lion travels, both dancers' legs come out from beneath the cloth.
+- The tail dancer's hands grip the head dancer's sash, by its band or its loose ends, when he can
+  reach it. Otherwise they grip the hem on the cloth's far side, and pull it to them. His arms keep
+  their length.
 - Only the head's leaps are measured. A figure that has no room is left out.
 - On the plan, the opening pose counts as a landing, and turning or rearing doesn't. A pole with two
   landings or more is gold.

@@ -100,7 +100,7 @@ separate model of the dance, on about 50 fixed routines and on generated ones. T
   and no writing overlaps other writing.
 
 Other tests draw the lion in every figure that a routine can give it, and check that the legs come out
-from beneath the cloth.
+from beneath the cloth, and that the tail dancer grips the sash or the hem without stretching his arms.
 
 Past 10,000 poles, the tests cover the thinning and the sizes of two dances' files, and not
 where the marks are. The rest of the lion's looks, and the letters' shapes, were only checked by eye.

@@ -22,6 +22,8 @@ pub fn stance_for(move: Move?) -> Stance {
 // A knee and an ankle, or an elbow and a hand.
 pub data Limb { joint: Point, end: Point }
 
+pub data Arms { near: Limb, far: Limb }
+
 pub data Pose { hip: Point, shoulder: Point, face: Point, arm: Limb, near_leg: Limb, far_leg: Limb }
 
 fn limb(joint_x: F64, joint_y: F64, end_x: F64, end_y: F64) -> Limb {
@@ -109,23 +111,40 @@ pub fn Pose.with_leg_lowered(self, radians: F64) -> Pose {
   Pose { ..self, far_leg }
 }
 
+// The far arm is a little ahead of the near one, so that both can be seen.
+pub fn Pose.arms(self) -> Arms {
+  Arms { near: @arm, far: Limb { joint: @arm.joint + point(4, -7), end: @arm.end + point(8, -6) } }
+}
+
+// The band round the waist, which starts at its knot, and the two loose ends that stream back.
+pub data Sash { band: [Point; 2], ends: [[Point; 3]; 2] }
+
+pub fn Pose.sash(self) -> Sash {
+  waist = @hip.mix(@shoulder, 0.26)
+  side = (@shoulder - @hip).normalize_or_zero().perpendicular() * 9
+  knot = waist - side
+  Sash {
+    band: [knot, waist + side],
+    ends: [
+      [knot, knot + point(-13, 4), knot + point(-25, 1)],
+      [knot, knot + point(-10, 9), knot + point(-21, 12)],
+    ],
+  }
+}
+
 const skin: Str = "#e3a877"
 const shirt: Str = "#26304d"
 
 // `at` is where the dancer's pole is, or would be if it flew along underneath.
-pub fn draw_athlete(edit canvas: Canvas, at: Point, pose: Pose) {
+pub fn draw_athlete(edit canvas: Canvas, at: Point, pose: Pose, arms: Arms) {
   canvas.placed("athlete", Placement { at }, (edit inner) => {
-    draw_arm(edit inner, pose.shoulder, Limb {
-      joint: pose.arm.joint + point(4, -7),
-      end: pose.arm.end + point(8, -6),
-    })
-
+    draw_arm(edit inner, pose.shoulder, arms.far)
     draw_leg(edit inner, pose.hip, pose.far_leg, amber, crimson)
     draw_torso(edit inner, pose)
     draw_leg(edit inner, pose.hip, pose.near_leg, gold, scarlet)
-    draw_sash(edit inner, pose)
+    draw_sash(edit inner, pose.sash())
+    draw_arm(edit inner, pose.shoulder, arms.near)
     draw_face(edit inner, pose.face)
-    draw_arm(edit inner, pose.shoulder, pose.arm)
   })
 }
 
@@ -187,13 +206,9 @@ fn draw_torso(edit canvas: Canvas, pose: Pose) {
   canvas.shape(closed_curve(body), shirt, outline)
 }
 
-fn draw_sash(edit canvas: Canvas, pose: Pose) {
-  waist = pose.hip.mix(pose.shoulder, 0.26)
-  side = (pose.shoulder - pose.hip).normalize_or_zero().perpendicular() * 9
-  knot = waist - side
-  draw_band(edit canvas, curve([knot, knot + point(-13, 4), knot + point(-25, 1)]), 3, jade)
-  draw_band(edit canvas, curve([knot, knot + point(-10, 9), knot + point(-21, 12)]), 3, jade)
-  draw_band(edit canvas, polyline([knot, waist + side]), 6, jade)
+fn draw_sash(edit canvas: Canvas, sash: Sash) {
+  for end in sash.ends { draw_band(edit canvas, curve(end), 3, jade) }
+  draw_band(edit canvas, polyline(sash.band), 6, jade)
 }
 
 fn draw_arm(edit canvas: Canvas, shoulder: Point, arm: Limb) {
@@ -206,6 +221,17 @@ fn draw_arm(edit canvas: Canvas, shoulder: Point, arm: Limb) {
     scarlet,
   )
   draw_dot(edit canvas, arm.end, 4.6, skin)
+}
+
+// A hand that's closed over what it holds.
+pub fn draw_fist(edit canvas: Canvas, arm: Limb) {
+  forward = (arm.end - arm.joint).normalize_or_zero()
+  draw_dot(edit canvas, arm.end, 5.2, skin)
+  for offset in [-1.7, 1.7] {
+    knuckle = arm.end + forward.perpendicular() * offset
+    fingers = polyline([knuckle + forward, knuckle + forward * 4.6])
+    canvas.stroke(fingers, Pen { ..outline, width: 0.8 })
+  }
 }
 
 // In profile, with the eyes on the next pole.

@@ -1,8 +1,9 @@
 // The whole lion: two dancers, the head, and the cloth that joins them. The near hem is lifted, so
 // that the dancers can be seen at work. Sizes are in centimetres, with the lion facing right.
 import math { pi }
-import ./athlete { Pose, Stance, draw_athlete, pose_for }
-import ./canvas { Box, Canvas, Pen, Placement, Point, closed_curve, curve, point }
+import ./athlete { Arms, Pose, Stance, draw_athlete, draw_fist, pose_for }
+import ./canvas { Box, Canvas, Pen, Placement, Point, closed_curve, curve, point, polyline }
+import ./grip { grip_hem, grip_sash, nearest, pulled_hem }
 import ./ink { amber, crimson, draw_dot, draw_fur, gold, jade, outline, scarlet }
 import ./lion_head { draw_lion_head }
 
@@ -51,6 +52,10 @@ pub fn draw_lion(edit canvas: Canvas, figure: Figure) {
   (degrees, gape) = carriage(figure.head_stance)
   cloth = Cloth { rump: tail_pose.hip + point(-12, -16), neck: figure.mask() + point(-22, -25) }
   head_pose = pose_under(cloth, figure.head_stance)
+  on_sash = grip_sash(tail_pose, head_pose.sash(), figure.lead())
+
+  // Where the cloth doesn't climb, it would hide the tail dancer's hands unless he lowered them.
+  tail_arms = on_sash else grip_hem(tail_pose, max(gentle_climb - cloth.climb(), 0))
   placement = Placement {
     at: figure.tail,
     scale: figure.scale / 100,
@@ -59,9 +64,10 @@ pub fn draw_lion(edit canvas: Canvas, figure: Figure) {
 
   // Both dancers go between the lining and the cloth, so that they're inside the costume.
   canvas.placed("lion", placement, (edit lion) => {
-    draw_lining(edit lion, cloth)
-    draw_athlete(edit lion, point(0, 0), tail_pose)
-    draw_athlete(edit lion, figure.lead(), head_pose)
+    draw_lining(edit lion, cloth, if on_sash is none { tail_arms } else { none })
+    draw_athlete(edit lion, point(0, 0), tail_pose, tail_arms)
+    draw_athlete(edit lion, figure.lead(), head_pose, head_pose.arms())
+    for arm in [tail_arms.far, tail_arms.near] { draw_fist(edit lion, arm) }
     draw_plume(edit lion, cloth.rump)
     draw_cloth(edit lion, cloth)
     draw_lion_head(edit lion, Placement { at: figure.mask(), degrees }, gape)
@@ -76,8 +82,12 @@ fn pose_under(cloth: Cloth, stance: Stance) -> Pose {
 
 data Cloth { rump: Point, neck: Point }
 
-// How far the climb from the rump to the neck exceeds a gentle one, in radians.
-fn Cloth.steepness(self) -> F64 { max((@rump.y - @neck.y).atan2(@neck.x - @rump.x) - 0.5, 0) }
+// From the rump to the neck, in radians.
+fn Cloth.climb(self) -> F64 { (@rump.y - @neck.y).atan2(@neck.x - @rump.x) }
+
+const gentle_climb = 0.5
+
+fn Cloth.steepness(self) -> F64 { max(@climb() - gentle_climb, 0) }
 
 // The cloth arches over the tail dancer's back, and sweeps up to the head. A steep one bows
 // backward, to leave room for the head dancer.
@@ -99,15 +109,31 @@ fn Cloth.at(self, along: F64, down: F64) -> Point {
 
 fn Cloth.line(self, down: F64) -> List<Point> { List.filled_by(17, n => @at(F64(n) / 16, down)) }
 
-// The far side of the cloth hangs lower, and shows behind the dancers.
-fn draw_lining(edit canvas: Canvas, cloth: Cloth) {
-  hem = List.filled_by(17, n => {
+// The far side of the cloth hangs lower, and shows behind the dancers. The tail dancer holds that
+// hem, since pulling the near one down would hide him.
+fn draw_lining(edit canvas: Canvas, cloth: Cloth, held_by: Arms?) {
+  hanging = List.filled_by(17, n => {
     along = F64(n) / 16
     cloth.at(along, 1) + point(0, 30 * (along * pi).sin() + 8)
   })
 
+  hem = if held_by is some(arms) { pulled_hem(hanging, arms) } else { hanging }
   canvas.shape(closed_curve(cloth.line(0) + hem.reversed()), crimson, outline)
+  if held_by is some(arms) { draw_creases(edit canvas, cloth, arms.far.end) }
   draw_fur(edit canvas, hem, 6, "#eadfcb")
+}
+
+// They fan out from the hand that pulls the lining.
+fn draw_creases(edit canvas: Canvas, cloth: Cloth, hand: Point) {
+  above = F64(nearest(cloth.line(1), hand)) / 16
+  for ahead in [0.0, 0.14, 0.28] {
+    toward = cloth.at(above + (1 - above) * ahead, 1)
+    canvas.stroke(polyline([hand, hand.mix(toward, 0.8)]), Pen {
+      ..outline,
+      width: 1,
+      opacity: 0.6,
+    })
+  }
 }
 
 fn draw_cloth(edit canvas: Canvas, cloth: Cloth) {

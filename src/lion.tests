@@ -199,6 +199,8 @@ test "the tail dancer grips the sash if he can reach it, or else the hem, with a
     expect (bones_of(arms[0]) - far).length() < 0.3 and (bones_of(arms[1]) - near).length() < 0.3
     expect arms.all(drawn_arm => (drawn_arm[0] - shoulder).length() < 0.1)
 
+    expect not arms.any(drawn_arm => is_inside(drawn_arm[2], cloth_of(lion).1))
+
     // Within a centimetre of his full reach, either will do.
     sash = head_sash_of(lion)
     to_spare = min(near.x + near.y, far.x + far.y) - distance_to(sash, shoulder)
