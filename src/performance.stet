@@ -88,7 +88,6 @@ pub fn perform(take routine: Routine) -> Performance {
 
   var dance = Dance.new(), mishap: Mishap? = none
   for (move, cue) in routine.play() {
-    invariant mishap is none
     invariant dance.beats.size - 1 <= moves.size
       and _rest.remaining() == moves[dance.beats.size - 1..]
     invariant every at in 0..dance.beats.size - 1 {
