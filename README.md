@@ -57,9 +57,10 @@ The longest dances cost about this much:
 | 10,000 moves | Time | Memory | File |
 |-|-|-|-|
 | leaps in a row, on 20,002 poles | 0.1 s | 25 MB | 6 MB |
-| rows of leaps that cover an area, on about as many | 0.5 s | 140 MB | 45 MB |
+| rows of leaps that cover an area, on about as many | under 1 s | 140 MB | 45 MB |
 
-The routine's text has no limit, and is read whole. Repeats nested 100,000 deep can take 4 s.
+The routine's text has no limit, and is read whole. Repeats nested 100,000 deep can take several
+seconds.
 
 ## How sure it is
 
