@@ -14,7 +14,12 @@ None.
 7. No routine makes the lion dance more than 10,000 moves, and none is refused as too long unless it
    would.
 8. The limit changes nothing for a routine that's within it.
-9. A routine that's refused as too long writes nothing but its message.
+9. A routine that's refused as too long writes nothing but its message. As an answer in a contest,
+   that message is its line of the standings.
+10. A contest's winners are exactly the placed answers with the fewest poles, if that's fewer than
+    the challenge's.
+11. Each routine in a contest scores as it does alone, and the answers' order changes nobody's place.
+12. `-o` never overwrites any routine in a contest, even one that's out.
 
 ## Other rules
 - The same daring is the same number of leaps, number of different gaps and total length.
@@ -35,14 +40,34 @@ None.
 - The stage shows up to five lions, at the boldest beats that have room for a lion and its label.
   Longer leaps are bolder, and a rear comes between a leap of 2 and a leap of 3. Up to three beats
   get a close-up.
+- Beat 0 is inked or given a close-up only if no move is danced. A beat on which the dancers only turn
+  or hold still gets a close-up only if the dance has no other kind.
+- A dance that's a thin strip also has its boldest stretch enlarged, in the room that it leaves on the
+  stage. That's the beats around its longest leap, and of equals, the boldest in all.
 - Whichever way the lion travels, both dancers' legs come out from beneath the cloth.
 - The tail dancer's hands grip the head dancer's sash, by its band or its loose ends, when he can
   reach it. Otherwise they grip the hem on the cloth's far side, and pull it to them. His arms keep
   their length.
 - Only the head's leaps are measured. A figure that has no room is left out.
 - On the plan, the opening pose counts as a landing, and turning or rearing doesn't. A pole with two
-  landings or more is gold.
+  landings or more is gold. The head's and the tail's opening poles are marked.
 - The margin copies out 15 rows of the routine and 50 strokes of each tally, and says if there's more.
 - A refused leap of more than 6 squares is drawn as 6, but its caption and any measurement are true.
 - Past 10,000 poles or arcs, those that fall on the same pixel are drawn once. A vast dance isn't
   drawn any more coarsely than that, and its score is exact.
+
+## Other rules of a contest
+- An answer is placed if it's danced to its end with exactly the challenge's daring. The challenge is
+  placed too. A place is one more than the number of placed routines with fewer poles.
+- In a tie the challenge is listed first, and then the answers in the order given. Answers that are
+  out come last, in the order given. A file that's named twice is entered twice.
+- An answer that's out shows the message that it gives alone, or else just the measures that differ.
+- The first of these stops a contest, with one message, no standings and no sheet: no answer, a `-` or
+  a file that can't be read; a challenge that can't be danced to its end, whose score isn't printed; a
+  challenge without leaps; an `-o` that would overwrite a routine; a sheet that can't be written.
+- Names are printed as typed. Control characters, direction marks and bytes that aren't UTF-8 are
+  escaped, as they are in messages.
+- The sheet is drawn only with `-o`. It's the study of the first routine in the standings, with the
+  first eight standings and the winners ringed in red. If an answer won, the challenge's plan is
+  beside its plan, at one scale.
+- On the sheet, a long name is shortened, and a character that the pencil lacks becomes `?`.
