@@ -2,8 +2,8 @@
 import cli
 import io
 import system
-import ./dance { max_moves }
-import ./performance { TooLong, perform }
+import ./attempt { attempt, mishap_message }
+import ./performance { perform }
 import ./routine
 import ./sheet { draw_sheet }
 
@@ -72,16 +72,7 @@ fn main() -> u8 {
 
   options = cli.read<Options>("poles") catch e { return cli.report(e) }
   source = read_source(options.routine?.path()) catch e { return report(bad_input, "{e}") }
-
-  text = source.bytes.utf8() else return report(bad_input, "the routine isn't UTF-8 text")
-  parsed = routine.parse(text) catch e {
-    return report(bad_input, "line {e.line}, column {e.column}: {e.message}")
-  }
-
-  performance = perform(parsed) catch TooLong(_) {
-    limit = "a dance may have {max_moves.with_commas()} moves at most"
-    return report(bad_input, "the routine is too long: {limit}")
-  }
+  performance = attempt(source.bytes) catch e { return report(bad_input, e.message) }
 
   out = options.out?.path()
   is_same = would_overwrite(source, out) catch e { return report(lost_output, "{e}") }
@@ -95,9 +86,6 @@ fn main() -> u8 {
   }
 
   io.print_error(performance.score.summary())
-  mishap = performance.mishap else return 0
-  report(
-    impossible_move,
-    "line {performance.routine.cues[mishap.cue].line}: {mishap.explanation()}",
-  )
+  message = mishap_message(performance) else return 0
+  report(impossible_move, message)
 }
