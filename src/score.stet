@@ -64,10 +64,11 @@ pub fn tally(dance: Dance) -> Score {
 
 fn is_leap(beat: Beat) -> Bool { beat.head_move is some(:leap(_)) }
 
+pub fn Score.length(self) -> Text { "{(F64(@squares) * metres_per_square).to_fixed(1)} m" }
+
 pub fn Score.daring(self) -> Text {
   gaps = @gaps.with_noun("gap", "different gaps")
-  metres = F64(@squares) * metres_per_square
-  "{@leaps.with_noun("leap", "leaps")} over {gaps}, {metres.to_fixed(1)} m in all"
+  "{@leaps.with_noun("leap", "leaps")} over {gaps}, {@length()} in all"
 }
 
 pub fn Score.summary(self) -> Text {
