@@ -1,5 +1,6 @@
 // Dances a routine from its file's bytes, and words what goes wrong. A routine is treated the same
 // whether it's alone or in a contest.
+import ./contest { Outcome }
 import ./dance { max_moves }
 import ./performance { Performance, TooLong, perform }
 import ./routine
@@ -23,6 +24,13 @@ pub fn attempt(source: [u8]) -> Performance {
 pub fn mishap_message(performance: Performance) -> Text? {
   mishap = try performance.mishap
   "line {performance.routine.cues[mishap.cue].line}: {mishap.explanation()}"
+}
+
+// A dance that stopped early has a score too, but a contest mustn't count it.
+pub fn outcome_of(source: [u8]) -> Outcome {
+  performance = attempt(source) catch e { return :stopped(e.message) }
+  if mishap_message(performance) is some(message) { return :stopped(message) }
+  :finished(performance.score)
 }
 
 expect attempt([u8(255)]) fails Rejected { message: "the routine isn't UTF-8 text" }

@@ -1,11 +1,14 @@
 // poles [ROUTINE] [-o SHEET.svg]
+// poles --against CHALLENGE ANSWER... [-o SHEET.svg]
 import cli
 import io
 import system
-import ./attempt { attempt, mishap_message }
+import ./attempt { attempt, mishap_message, outcome_of }
+import ./contest { Entry, judge }
 import ./performance { perform }
 import ./routine
 import ./sheet { draw_sheet }
+import ./standings { escaped, standings_text }
 
 // Draws a lion dance on poles as an SVG. The fewest poles wins.
 //
@@ -16,19 +19,24 @@ import ./sheet { draw_sheet }
 //   wheel left|right   swing the whole lion a quarter circle
 //   rear               rise on one leg
 //   repeat N { ... }   dance the words inside N times
+//
+// In a contest, each ROUTINE is a file, and there's a drawing only with -o. None may be `-`.
 data Options {
-  routine: cli.FileOrDash?,  // the routine to dance, or else standard input
-  out: cli.FileOrDash?,      // save the drawing here, and don't print it
+  routines: List<cli.FileOrDash>,  // the routine to dance, or else standard input
+  against: cli.File?,  // judge each ROUTINE as an answer to this one, and print the standings
+  out: cli.FileOrDash?,  // save the drawing here, and don't print it
 }
 
-Options is cli.Cli { routine as "ROUTINE", out as "-o --out FILE" }
+Options is cli.Cli {
+  routines as "ROUTINE", against as "--against CHALLENGE", out as "-o --out FILE"
+}
 
 const impossible_move: u8 = 1
 const bad_input: u8 = 2
 const lost_output: u8 = 3
 
 fn report(exit_code: u8, message: Str) -> u8 {
-  io.report(exit_code, "poles: {system.unquoted_line(message)}")
+  io.report(exit_code, system.unquoted_line(escaped("poles: {message}")))
 }
 
 // The routine as it was read, and the file or named pipe that it was read from, if that's known.
@@ -43,16 +51,20 @@ fn read_source(path: Path?) -> Source {
   Source { bytes: redirected.read_all(), file: redirected.stat() }
 }
 
-fn would_overwrite(source: Source, out: Path?) -> Bool {
+fn would_overwrite(sources: [Source], out: Path?) -> Bool {
   path = out else return false
   output = io.stat(path) else return false
-  if source.file is some(input) {
-    if input.is_same_file(output) { return true }
-    if input.kind is :file { return false }
+  if sources.any(source => source.file is some(input) and input.is_same_file(output)) {
+    return true
   }
 
-  // A pipe hides where the routine came from, so any file that holds a routine might be its own.
-  output.kind is :file and holds_routine(io.read(path))
+  // A pipe hides where a routine came from, so any file that holds a routine might be its own. An
+  // answer with a mistake doesn't read as a routine, and is known only by its bytes.
+  piped = sources.filter(source => source.file?.kind is not some(:file))
+  if piped.is_empty() or output.kind is not :file { return false }
+  contents = io.read(path)
+  holds_routine(contents)
+    or (not contents.trim().is_empty() and piped.any(source => source.bytes == contents))
 }
 
 fn holds_routine(contents: [u8]) -> Bool {
@@ -61,8 +73,68 @@ fn holds_routine(contents: [u8]) -> Bool {
   not text.is_blank()
 }
 
+// Returns the exit code if the drawing wasn't written, after saying why.
+fn write_drawing(sources: [Source], out: Path?, draw: fn() -> Text) -> u8? {
+  is_same = would_overwrite(sources, out) catch e { return report(lost_output, "{e}") }
+  if is_same {
+    return report(bad_input, "the drawing would overwrite the routine")
+  }
+
+  svg = draw()
+  io.save_or_print(out, add => add(svg)) catch e {
+    return report(lost_output, "the drawing wasn't written: {e}")
+  }
+
+  none
+}
+
+fn dance_alone(path: Path?, out: Path?) -> u8 {
+  source = read_source(path) catch e { return report(bad_input, "{e}") }
+  performance = attempt(source.bytes) catch e { return report(bad_input, e.message) }
+  if write_drawing([source], out, () => draw_sheet(performance)) is some(code) { return code }
+
+  io.print_error(performance.score.summary())
+  message = mishap_message(performance) else return 0
+  report(impossible_move, message)
+}
+
+// The first file is the challenge, and the rest are its answers.
+fn hold_contest(files: [cli.File], out: Path?) -> u8 {
+  sources = files.map(file => read_source(file.path())) catch e { return report(bad_input, "{e}") }
+
+  name = files[0].text()
+  challenge = attempt(sources[0].bytes) catch e { return report(bad_input, "{name}: {e.message}") }
+  if mishap_message(challenge) is some(message) {
+    return report(impossible_move, "{name}: {message}")
+  }
+
+  if challenge.score.leaps == 0 { return report(bad_input, "{name}: a challenge needs a leap") }
+
+  answers = List.filled_by(files.size - 1, at => {
+    Entry { name: files[at + 1].text(), outcome: outcome_of(sources[at + 1].bytes) }
+  })
+
+  contest = judge(name, challenge.score, answers)
+  if out is not none {
+    // Keeping every dance would take megabytes for each answer, so the leader dances again.
+    leader = attempt(sources[contest.standings[0].position].bytes) catch _ {
+      panic("the first in the standings was danced to its end")
+    }
+
+    if write_drawing(sources, out, () => draw_sheet(leader)) is some(code) { return code }
+  }
+
+  io.write_stdout(standings_text(contest)) catch e {
+    return report(lost_output, "the standings weren't written: {e}")
+  }
+
+  0
+}
+
+fn misuse(message: LogLine) -> u8 { cli.report(cli.invalid("poles", message)) }
+
 fn main() -> u8 {
-  // Nothing is written until the check has said that it won't replace the routine.
+  // Nothing is written until the check has said that it won't replace a routine.
   claim before io.save_or_print(path, _) { would_overwrite(_, path) returned false }
   claim never uses files except [read_source, would_overwrite, io.save_or_print]
 
@@ -71,21 +143,20 @@ fn main() -> u8 {
   claim before io.print_error(_) { perform returned _ }
 
   options = cli.read<Options>("poles") catch e { return cli.report(e) }
-  source = read_source(options.routine?.path()) catch e { return report(bad_input, "{e}") }
-  performance = attempt(source.bytes) catch e { return report(bad_input, e.message) }
-
   out = options.out?.path()
-  is_same = would_overwrite(source, out) catch e { return report(lost_output, "{e}") }
-  if is_same {
-    return report(bad_input, "the drawing would overwrite the routine")
+  challenge = options.against else {
+    if options.routines.size > 1 {
+      return misuse("too many arguments for [ROUTINE]: expected at most 1")
+    }
+
+    return dance_alone(options.routines.first()?.path(), out)
   }
 
-  svg = draw_sheet(performance)
-  io.save_or_print(out, add => add(svg)) catch e {
-    return report(lost_output, "the drawing wasn't written: {e}")
+  if options.routines.is_empty() { return misuse("a contest needs an answer") }
+  answers = options.routines.filter_map(answer => answer.file())
+  if answers.size < options.routines.size or (options.out is not none and out is none) {
+    return misuse("a contest can't use `-` for a file")
   }
 
-  io.print_error(performance.score.summary())
-  message = mishap_message(performance) else return 0
-  report(impossible_move, message)
+  hold_contest([challenge] + answers, out)
 }

@@ -61,6 +61,37 @@ cmp before sheet.svg
 cat in | expect_exit 0 "$PROGRAM" -o /dev/stdout
 cmp out sheet.svg
 
+# A contest's sheet replaces none of its routines, even one that's out or that came through a pipe.
+printf 'leap 3\n' > challenge
+printf 'lep 3\n' > typo
+ln -s typo typo_link
+ln typo typo_hard_link
+for name in typo ./typo typo_link typo_hard_link; do
+  for run in \
+    '"$PROGRAM" --against challenge in typo -o $1' \
+    '"$PROGRAM" --against challenge typo_link in -o $1' \
+    '"$PROGRAM" --against challenge /dev/stdin -o $1 < typo' \
+    'cat typo | "$PROGRAM" --against challenge in /dev/stdin -o $1'
+  do
+    expect_exit 2 sh -c "$run" sh "$name"
+    expect_text err 'the drawing would overwrite the routine'
+    [ ! -s out ]
+    expect_text "$name" 'lep 3'
+  done
+done
+
+# A routine that's not in the contest is any other file. A name needn't be UTF-8.
+odd_name=$(printf 'a\377\nb')
+cp challenge "$odd_name"
+cp challenge spare
+expect_exit 0 "$PROGRAM" --against challenge "$odd_name" -o spare
+expect_text out '1. a\x{ff}\x0ab: 4 poles'
+expect_text spare '</svg>'
+[ ! -s err ]
+
+expect_exit 2 "$PROGRAM" --against challenge .
+expect_exit 3 sh -c '"$PROGRAM" --against challenge in > /dev/full'
+
 printf 'leap 4\n' > in
 expect_exit 1 "$PROGRAM" in
 expect_text out '</svg>'
