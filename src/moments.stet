@@ -11,10 +11,11 @@ pub fn instant_on(dance: Dance, beat: Int) -> Instant {
   Instant { beat, head: flight_on(dance, beat, :head), tail: flight_on(dance, beat, :tail) }
 }
 
-// A beat that repeats an earlier one on the same poles is left out.
+// A beat that repeats an earlier one on the same poles is left out. So is the opening pose, unless
+// no move is danced.
 pub fn distinct_instants(dance: Dance) -> List<Instant> {
   var first = Map<(Flight, Flight), Instant>()
-  for beat in 0..dance.beats.size {
+  for beat in min(1, dance.beats.size - 1)..dance.beats.size {
     instant = instant_on(dance, beat)
     _ = first.get_or_insert((instant.head, instant.tail), instant)
   }

@@ -34,7 +34,7 @@ fn expect_true_stage(moves: [Move]) {
   expect 1 <= lions.size <= 5 and labels.size == lions.size
   for at, lion in lions {
     beat = labels[at].text().trim_prefix("beat ").to_int() else panic("the label names no beat")
-    expect 0 <= beat <= tracks.last_beat()
+    expect 0 <= beat <= tracks.last_beat() and (beat == 0) == tracks.danced.is_empty()
     narrow(
       edit views,
       "the lion of beat {beat}",

@@ -38,13 +38,14 @@ fn panel_in(frame: Box, position: Int, count: Int) -> Box {
 }
 
 // Takes each of the head's bold moves once before it takes any again with another move of the
-// tail's. The result is in the order of the dance.
+// tail's. A turn looks like standing still, so it's shown only if there's nothing else. The result
+// is in the order of the dance.
 fn boldest_of_each_kind(instants: [Instant], count: Size) -> List<Instant> {
   ranked = instants.sorted_by(instant => -instant.boldness())
   var chosen = List<Instant>()
   for is_strict in [true, false] {
     for instant in ranked {
-      if chosen.size == count { break }
+      if chosen.size == count or (instant.boldness() == 0 and ranked[0].boldness() > 0) { break }
       if is_strict and instant.head.move is not some(:leap(_) | :rear) { continue }
 
       is_repeat = chosen.any(other => {

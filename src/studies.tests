@@ -20,6 +20,16 @@ test "a routine of one move shows its start, its middle and its end" {
   expect studied_beats("") == [0]
 }
 
+test "no close-up is spent on standing still" {
+  expect studied_beats("turn left repeat 9 \{ leap 4, turn left, turn left }") == [2, 3]
+  expect studied_beats("step") == [1, 2]
+}
+
+test "beat 0 is kept for a dance in which no move is danced" {
+  expect studied_beats("turn left") == [1, 2]
+  expect studied_beats("leap 4") == [0]
+}
+
 test "a side view has the leap go right, and the head to the right of the tail" {
   spine = each(Heading.all)
   across = each(spine, turned(spine, :left), turned(spine, :right))
@@ -52,7 +62,7 @@ fn expect_true_study(study: Mark, tracks: Tracks) {
   head = tracks.hop(:head, beat)
   tail = tracks.hop(:tail, beat)
   words = [head, tail].map(hop => hop.move?.words() else "holds still")
-  expect 0 <= beat <= tracks.last_beat()
+  expect 0 <= beat <= tracks.last_beat() and (beat == 0) == tracks.danced.is_empty()
   expect captions == ["beat {beat}, head: {words[0]}", "tail: {words[1]}"]
   expect study.groups("refused").is_empty()
 
