@@ -1,9 +1,9 @@
 // The poles from above, on the paper's own squares, to show which ones earn their keep.
-import ./canvas { Box, Canvas, Pen, curve, oval, paper_color, pencil, point }
+import ./canvas { Box, Canvas, Pen, Point, curve, oval, paper_color, pencil, point, polyline }
 import ./dance { Dance }
 import ./flights { Camera, distinct_flights, flight_on }
 import ./floor { Spot, metres_per_square }
-import ./lettering { write_centered }
+import ./lettering { write, write_centered }
 import ./moves { Role }
 import ./paper { square }
 import ./pencilwork { caption_height, draw_arrowhead, draw_caption, pen_for }
@@ -39,8 +39,43 @@ pub fn draw_plan(edit canvas: Canvas, performance: Performance, frame: Box) {
     }
   }
 
+  // These marks don't shrink to nothing with their poles, so that a long dance's start is found
+  // too.
+  canvas.group("opening", (edit inner) => {
+    for role in Role.all {
+      center = camera.top_of(flight_on(dance, 0, role).to)
+      mark_opening(edit inner, role, center, max(radius + 2.5, 5))
+    }
+  })
+
+  draw_key(edit canvas, frame)
+}
+
+// The head's pole is boxed and the tail's is ringed, so the two can be told apart where they
+// overlap.
+fn mark_opening(edit canvas: Canvas, role: Role, center: Point, reach: F64) {
+  path = match role {
+    :head => {
+      corners = [point(-1, -1), point(1, -1), point(1, 1), point(-1, 1)]
+      polyline(corners.map(corner => center + corner * reach)) + "Z"
+    }
+    :tail => oval(center, reach + 1, reach + 1)
+  }
+
+  canvas.stroke(path, Pen { color: pen_for(role).color, width: 2.2 })
+}
+
+// The marks' row hangs below the frame, so that it takes no room from the poles.
+fn draw_key(edit canvas: Canvas, frame: Box) {
   draw_caption(edit canvas, frame, 0, "from above: landings per pole", pen_for(:head))
   draw_caption(edit canvas, frame, 1, "gold poles were used again", pen_for(:head))
+  canvas.group("opening-key", (edit inner) => {
+    for (role, x) in [(Role.head, -104.0), (Role.tail, 16.0)] {
+      center = point(frame.center().x + x, frame.bottom + 9)
+      mark_opening(edit inner, role, center, 4)
+      write(edit inner, "{role.name} starts", center + point(11, 5), 12, pen_for(role))
+    }
+  })
 }
 
 // Taking the opening pose counts as a landing. Turning or rearing on a pole doesn't.

@@ -1,5 +1,5 @@
 import ./canvas { Point }
-import ./model { Hop, Sample, gallery, model, moves_of }
+import ./model { Hop, Sample, Tracks, gallery, model, moves_of }
 import ./moves { Move }
 import ./performance { perform }
 import ./routine { parse }
@@ -26,6 +26,25 @@ fn is_arrow_of(arrow: Mark, hop: Hop, view: View, radius: F64) -> Bool {
     and ((arrow.end() - view.top_of(hop.to)).length() - radius).abs() < 1
 }
 
+// The key says which mark is whose, and each goes round its pole without hiding it.
+fn expect_true_opening(plan: Mark, view: View, tracks: Tracks, radius: F64) {
+  key = plan.group("opening-key")
+  marks = plan.group("opening").paths()
+  expect marks.size == 2
+  for (words, spot) in [("head starts", tracks.head[0]), ("tail starts", tracks.tail[0])] {
+    label = key.writings().first_where(line => line.text() == words) else panic("no {words}")
+    [sample] = key.paths().filter(path => (path.start() - label.place()).length() < 30)
+      else panic("expected one mark beside {words}")
+    [mark] = marks.filter(path => path.get("stroke") == sample.get("stroke"))
+      else panic("expected one mark like the key's")
+
+    around = Box.around(mark.points())
+    expect mark.points().size == sample.points().size
+    expect is_near(around.center(), view.top_of(spot))
+    expect max(radius + 2, 4.9) < around.width() / 2 < radius + 7
+  }
+}
+
 fn expect_true_plan(moves: [Move]) {
   plan = sheet_for(moves).group("plan")
   tracks = model(moves)
@@ -35,6 +54,7 @@ fn expect_true_plan(moves: [Move]) {
   [view] = views_fitting(discs.map(disc => disc.center()), tracks.poles(), [north_up])
     else panic("misplaced: a pole")
   radius = (discs[0].start() - discs[0].center()).length()
+  expect_true_opening(plan, view, tracks, radius)
 
   writings = plan.writings()
   for spot in tracks.poles() {
@@ -66,4 +86,13 @@ test "the gallery's plans count each pole's landings, and gild those with two or
 
 test "a pole with a hundred landings is still gold, though its figure is left out" {
   expect_true_plan(moves_of("repeat 198 \{ wheel left }"))
+}
+
+test "the opening poles are marked even where the poles are too small to see" {
+  tracks = model(moves_of("repeat 300 \{ leap 3 }"))
+  plan = sheet_for(tracks.danced).group("plan")
+  centers = plan.groups("pole").map(pole => pole.paths()[0].center())
+  [view] = views_fitting(centers, tracks.poles(), [(point(1, 0), point(0, -1))])
+    else panic("misplaced: a pole")
+  expect_true_opening(plan, view, tracks, 0)
 }
