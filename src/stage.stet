@@ -1,6 +1,5 @@
 // The main study: every pole and every flight of the dance, in one view.
 import ./canvas { Box, Canvas, Pen, Point, pencil, point }
-import ./dance { Dance }
 import ./flights { Camera, Flight, distinct_flights }
 import ./floor { Spot }
 import ./lettering { text_box, text_width, write_centered }
@@ -15,26 +14,52 @@ const pole_metres = 1.9
 const max_pixels_per_metre = 150.0
 const beat_size = 13.0
 
-pub fn draw_stage(edit canvas: Canvas, performance: Performance, frame: Box) {
+// What's to be shown of a dance. `bounds` is the space that it takes in `view`, in metres.
+pub data Staging {
+  poles: List<Spot>,
+  flights: List<Flight>,
+  inked: List<Instant>,
+  refused: Flight?,
+  view: Camera,
+  bounds: Box,
+}
+
+pub fn stage_whole(performance: Performance) -> Staging {
   dance = performance.dance
   instants = distinct_instants(dance)
-  view = best_view(instants)
-  forest = forest_bounds(dance, view)
-  inked = boldest_apart(instants, view, forest.width() / 10 - 1)
+  var staging = stage(dance.poles.keys(), distinct_flights(dance), instants, best_view(instants))
+  if performance.mishap is some(mishap) {
+    flight = refused_flight(dance, mishap)
+    staging.refused = flight
+    staging.bounds = staging.bounds.joined(refused_bounds(staging.view, flight))
+  }
 
-  var scene = forest
-  for instant in inked { scene = scene.joined(instant.figure(view).bounds()) }
-  refused = performance.mishap.map(mishap => refused_flight(dance, mishap))
-  if refused is some(flight) { scene = scene.joined(refused_bounds(view, flight)) }
-  camera = view.fitted(scene, frame, max_pixels_per_metre)
+  staging
+}
+
+// Inks the boldest of the instants.
+pub fn stage(poles: [Spot], flights: [Flight], instants: [Instant], view: Camera) -> Staging {
+  forest = forest_bounds(poles, view)
+  inked = boldest_apart(instants, view, forest.width() / 10 - 1)
+  var bounds = forest
+  for instant in inked { bounds = bounds.joined(instant.figure(view).bounds()) }
+  Staging { poles, flights, inked, refused: none, view, bounds }
+}
+
+pub fn Staging.camera_in(self, frame: Box) -> Camera {
+  @view.fitted(@bounds, frame, max_pixels_per_metre)
+}
+
+pub fn draw_stage(edit canvas: Canvas, staging: Staging, frame: Box) {
+  camera = staging.camera_in(frame)
 
   // What's far goes first, so that what's near covers it.
-  for spot in camera.visible_spots(dance.poles.keys()).sorted_by(spot => -spot.y) {
+  for spot in camera.visible_spots(staging.poles).sorted_by(spot => -spot.y) {
     draw_pole(edit canvas, camera.top_of(spot), pole_metres, camera.scale)
   }
 
-  flights = camera.visible_flights(distinct_flights(dance))
-  lions = label_lions(inked, camera, frame)
+  flights = camera.visible_flights(staging.flights)
+  lions = label_lions(staging.inked, camera, frame)
   measure_gaps(edit canvas, camera, flights, lions.map(lion => lion.label))
   for flight in flights { draw_arc(edit canvas, camera, flight) }
   for lion in lions.sorted_by(lion => -lion.instant.head.to.y) {
@@ -42,7 +67,7 @@ pub fn draw_stage(edit canvas: Canvas, performance: Performance, frame: Box) {
     write_centered(edit canvas, lion.text, lion.label.center(), beat_size, pencil)
   }
 
-  if refused is some(flight) { draw_refused(edit canvas, camera, flight) }
+  if staging.refused is some(flight) { draw_refused(edit canvas, camera, flight) }
 }
 
 // `label` is the space that `text` takes.
@@ -79,12 +104,15 @@ fn best_appeal(instants: [Instant], view: Camera) -> F64 {
   best
 }
 
-// The poles and the arcs above them, in metres.
-fn forest_bounds(dance: Dance, view: Camera) -> Box {
+// The poles and the arcs above them.
+pub fn forest_bounds(poles: [Spot], camera: Camera) -> Box {
   var corners = List<Point>()
-  for spot, _ in dance.poles {
-    top = view.top_of(spot)
-    corners.extend([top + point(-0.3, -0.8), top + point(0.3, pole_metres + 0.15)])
+  for spot in poles {
+    top = camera.top_of(spot)
+    corners.extend([
+      top + point(-0.3, -0.8) * camera.scale,
+      top + point(0.3, pole_metres + 0.15) * camera.scale,
+    ])
   }
 
   Box.around(corners)
