@@ -46,6 +46,11 @@ pub fn Box.overlaps(self, other: Box) -> Bool {
   @left < other.right and other.left < @right and @top < other.bottom and other.top < @bottom
 }
 
+pub fn Box.path(self) -> Text {
+  corners = [point(@left, @top), point(@right, @top), point(@right, @bottom), point(@left, @bottom)]
+  polyline(corners) + "Z"
+}
+
 pub data Pen { color: Str, width: F64, opacity: F64 = 1, dashes: Str = "none" }
 
 pub const paper_color: Str = "#fbf7ea"

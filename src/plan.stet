@@ -1,5 +1,5 @@
 // The poles from above, on the paper's own squares, to show which ones earn their keep.
-import ./canvas { Box, Canvas, Pen, Point, curve, oval, paper_color, pencil, point, polyline }
+import ./canvas { Box, Canvas, Pen, Point, curve, oval, paper_color, pencil, point }
 import ./dance { Dance }
 import ./flights { Camera, distinct_flights, flight_on }
 import ./floor { Spot, metres_per_square }
@@ -55,10 +55,7 @@ pub fn draw_plan(edit canvas: Canvas, performance: Performance, frame: Box) {
 // overlap.
 fn mark_opening(edit canvas: Canvas, role: Role, center: Point, reach: F64) {
   path = match role {
-    :head => {
-      corners = [point(-1, -1), point(1, -1), point(1, 1), point(-1, 1)]
-      polyline(corners.map(corner => center + corner * reach)) + "Z"
-    }
+    :head => Box.around([center]).grown(reach).path()
     :tail => oval(center, reach + 1, reach + 1)
   }
 

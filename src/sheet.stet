@@ -1,5 +1,6 @@
 // Lays out the whole page.
 import ./canvas { Box, Canvas, Pen, graphite, pencil, point }
+import ./enlargement { draw_stage_with_enlargement }
 import ./lettering { define_letters, write }
 import ./margin { draw_margin }
 import ./moves { Role }
@@ -7,7 +8,6 @@ import ./paper { draw_paper, page_height, page_width }
 import ./pencilwork { pen_for }
 import ./performance { Performance }
 import ./plan { draw_plan }
-import ./stage { draw_stage, stage_whole }
 import ./studies { draw_studies }
 
 const stage_frame = Box { left: 70, top: 122, right: 1225, bottom: 830 }
@@ -22,10 +22,7 @@ pub fn draw_sheet(performance: Performance) -> Text {
   canvas.group("paper", draw_paper)
   draw_title(edit canvas)
   draw_key(edit canvas)
-  canvas.group(
-    "stage",
-    (edit inner) => draw_stage(edit inner, stage_whole(performance), stage_frame),
-  )
+  draw_stage_with_enlargement(edit canvas, performance, stage_frame)
   canvas.group("studies", (edit inner) => draw_studies(edit inner, performance, studies_frame))
   canvas.group("plan", (edit inner) => draw_plan(edit inner, performance, plan_frame))
   canvas.group("margin", (edit inner) => draw_margin(edit inner, performance))

@@ -104,6 +104,16 @@ fn expect_apart(boxes: [Box]) {
   for at, box in boxes { expect not boxes[..at].any(earlier => earlier.overlaps(box)) }
 }
 
+// The enlargement stays in its outline, which nothing else enters.
+fn expect_own_room(enlargement: Mark, stage: Mark, others: [Box]) {
+  room = Box.around(enlargement.paths()[1].points())
+  inside = Box.around(reach_of(enlargement.group("stretch")))
+  caption = enlargement.writings()[0].line_box()
+  expect room.joined(inside).joined(caption) == room and not inside.overlaps(caption)
+  expect 0 < room.left and room.right < 1256 and not others.any(box => box.overlaps(room))
+  expect not stage.children.any(mark => Box.around(reach_of(mark)).overlaps(room))
+}
+
 fn expect_tidy(routine: Str) {
   sheet = viewer.sheet_of(routine)
   pictures = [sheet.group("stage"), sheet.group("plan")] + sheet.group("studies").groups("study")
@@ -114,6 +124,10 @@ fn expect_tidy(routine: Str) {
   page = Box { left: 0, top: 0, right: 1600, bottom: 1200 }
   for box in boxes { expect page.joined(box) == page }
   expect_apart(boxes)
+  for enlargement in sheet.groups("enlargement") {
+    expect_own_room(enlargement, pictures[0], boxes[1..])
+  }
+
   expect_apart(writings_in(sheet).map(line => line.line_box()))
 
   // The margin is ruled off, and the pictures stay on their side.
@@ -133,6 +147,7 @@ test "all of the gallery's drawings are on the page, and no part runs into anoth
 test "long dances, long lines and huge numbers stay on the page" {
   expect_tidy(
     each(
+      "repeat 30 \{ leap 3, rear, step }",
       "repeat 300 \{ leap 3 }",
       "turn left, repeat 300 \{ leap 4 }",
       "repeat 9 \{ repeat 9 \{ leap 3 } wheel right }",

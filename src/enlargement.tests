@@ -1,0 +1,90 @@
+import ./canvas { Point }
+import ./model { Sample, gallery, model, moves_of, text_of }
+import ./scene { arcs_in, narrow, plates_in, views_fitting }
+import ./viewer { Mark, sheet_for, sheet_of }
+
+const oblique: List<(Point, Point)> = [
+  (point(1, 0), point(0.58, -0.36)),
+  (point(1, 0), point(-0.58, -0.36)),
+]
+
+fn beats_in(enlargement: Mark) -> List<Int> {
+  caption = enlargement.writings()[0].text().trim_prefix("boldest stretch: beats ")
+  [first, last] = caption.words().filter_map(word => word.to_int())
+    else panic("the caption doesn't name two beats")
+  List.filled_by(last - first + 1, n => first + n)
+}
+
+fn expect_true_enlargement(routine: Str) {
+  sheet = sheet_of(routine)
+  tracks = model(moves_of(routine))
+  enlargement = sheet.group("enlargement")
+  stretch = enlargement.group("stretch")
+  beats = beats_in(enlargement)
+  expect 1 <= beats[0] and beats[beats.size - 1] <= tracks.last_beat()
+
+  hops = beats.flat_map(beat => [tracks.hop(:head, beat), tracks.hop(:tail, beat)])
+  spots = Set.of(hops.flat_map(hop => [hop.from, hop.to])).keys()
+  var views = views_fitting(plates_in(stretch), spots, oblique)
+  arcs = arcs_in(stretch)
+  narrow(edit views, "an arc", view => view.has_arcs(arcs, hops.filter(hop => hop.from != hop.to)))
+
+  // It has the dance's longest leap, and measures some of its own.
+  leaps = hops.filter(hop => hop.role is :head and hop.move is some(:leap(_)))
+  measurements = stretch.groups("measurement")
+  expect leaps.map(hop => hop.from.metres_to(hop.to)).max()
+    == tracks.leaps().map(hop => hop.from.metres_to(hop.to)).max()
+  expect measurements.is_empty() == leaps.is_empty()
+  narrow(
+    edit views,
+    "a measurement",
+    view => measurements.all(gap => leaps.any(leap => view.measures(gap, leap))),
+  )
+
+  lions = stretch.groups("lion")
+  expect not lions.is_empty()
+  for at, lion in lions {
+    beat = stretch.writings()[at].text().trim_prefix("beat ").to_int()
+      else panic("the label names no beat")
+    expect beats.has(beat)
+    narrow(
+      edit views,
+      "a lion",
+      view => view.shows_lion(lion, tracks.hop(:head, beat), tracks.hop(:tail, beat), arcs),
+    )
+  }
+
+  // The whole dance is still there, much smaller, and the stretch is outlined on it.
+  var whole = views_fitting(plates_in(sheet.group("stage")), tracks.poles(), oblique)
+  marked = Box.around(enlargement.paths()[0].points())
+  narrow(edit whole, "the outline", view => {
+    tops = Box.around(spots.map(spot => view.top_of(spot)))
+    marked.joined(tops) == marked and marked.width() < tops.width() + 2 * view.axes.x.x + 7
+  })
+
+  expect views[0].axes.x.x > 1.49 * whole[0].axes.x.x
+}
+
+test "a thin strip has its boldest stretch enlarged, with each gap measured" {
+  routine = "repeat 30 \{ leap 3, rear, step }"
+  expect_true_enlargement(routine)
+  gaps = sheet_of(routine).group("enlargement").group("stretch").groups("measurement")
+  expect gaps.map(gap => gap.writings()[0].text()) == ["1.5 m", "1.5 m", "1.5 m", "1.5 m"]
+}
+
+test "a strip is enlarged whichever way it runs, and however it ends" {
+  opening = each("", "wheel left, wheel left")
+  stride = each("step", "leap 2", "leap 3, rear")
+  expect_true_enlargement("{opening} repeat 60 \{ {stride} } {each("", "leap 9")}")
+}
+
+test "the enlargement's marks are where the dance put them" (sample: Sample) {
+  expect_true_enlargement("repeat 200 \{ leap 2 }\n{text_of(sample.moves())}")
+}
+
+test "a dance that fills the stage has no enlargement" {
+  for moves in gallery() { expect sheet_for(moves).groups("enlargement").is_empty() }
+  field = "repeat 8 \{ repeat 20 \{ leap 3 } wheel left, leap 3, wheel left, "
+    + "repeat 20 \{ leap 3 } wheel right, leap 3, wheel right }"
+  expect sheet_of(field).groups("enlargement").is_empty()
+}
