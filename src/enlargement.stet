@@ -42,7 +42,7 @@ fn enlarge(dance: Dance, whole: Staging, frame: Box) -> Enlargement? {
 
   scale = whole.camera_in(frame).scale
   needed = max(least_pixels_per_metre, least_magnification * scale)
-  layout = try room_below(whole.bounds.height() * scale, frame)
+  layout = room_below(whole.bounds.height() * scale, frame) else room_in_corner(whole, frame)
   for squares in stretch_lengths {
     instants = boldest_stretch(dance, squares)
     staging = stage_stretch(instants, whole.view)
@@ -60,6 +60,25 @@ fn room_below(height: F64, frame: Box) -> Layout? {
   if height > 0.4 * frame.height() { return none }
   whole = Box { ..frame, top: frame.top + 8, bottom: frame.top + 8 + height }
   Layout { whole, room: Box { ..frame, top: whole.bottom + 24 } }
+}
+
+// A strip that goes away from the viewer crosses the whole stage, and so stays where it is. This
+// finds the largest square in a corner that's clear of it.
+fn room_in_corner(whole: Staging, frame: Box) -> Layout {
+  taken = whole.spaces_taken(frame)
+  squares = [(1.0, 1.0), (-1.0, 1.0), (1.0, -1.0), (-1.0, -1.0)].map(((across, down)) => {
+    corner = frame.center() - point(frame.width() * across, frame.height() * down) / 2
+    var side = frame.height()
+    for box in taken {
+      apart =
+        (box.center() - corner).times(point(across, down)) - point(box.width(), box.height()) / 2
+      side = min(side, max(max(apart.x, apart.y) - 8, 0))
+    }
+
+    Box.around([corner, corner + point(across, down) * side])
+  })
+
+  Layout { whole: frame, room: squares.max_by(room => room.width()) else panic("there are four") }
 }
 
 // Just the poles and the flights of these beats.

@@ -73,9 +73,14 @@ test "a thin strip has its boldest stretch enlarged, with each gap measured" {
 }
 
 test "a strip is enlarged whichever way it runs, and however it ends" {
-  opening = each("", "wheel left, wheel left")
+  opening =
+    each("", "wheel left, wheel left", "turn left", "turn right", "wheel left", "wheel right")
   stride = each("step", "leap 2", "leap 3, rear")
-  expect_true_enlargement("{opening} repeat 60 \{ {stride} } {each("", "leap 9")}")
+  expect_true_enlargement("{opening} repeat 150 \{ {stride} } {each("", "leap 9")}")
+}
+
+test "the same strip is enlarged if it goes away from the viewer" {
+  expect_true_enlargement("{each("turn left", "wheel right")} repeat 30 \{ leap 3, rear, step }")
 }
 
 test "the enlargement's marks are where the dance put them" (sample: Sample) {

@@ -50,6 +50,17 @@ pub fn Staging.camera_in(self, frame: Box) -> Camera {
   @view.fitted(@bounds, frame, max_pixels_per_metre)
 }
 
+// The parts of the page that the poles, the flights and the lions cover, and the lions' labels.
+pub fn Staging.spaces_taken(self, frame: Box) -> List<Box> {
+  camera = @camera_in(frame)
+  lions = label_lions(@inked, camera, frame)
+  var spaces = @poles.map(spot => forest_bounds([spot], camera))
+    + @flights.map(flight => forest_bounds([flight.from, flight.to], camera))
+    + lions.map(lion => lion.instant.figure(camera).bounds().joined(lion.label))
+  if @refused is some(flight) { spaces.push(refused_bounds(camera, flight)) }
+  spaces
+}
+
 pub fn draw_stage(edit canvas: Canvas, staging: Staging, frame: Box) {
   camera = staging.camera_in(frame)
 
