@@ -54,13 +54,16 @@ const glyphs: List<Glyph> = [
   glyph(':', 2, "M1 0v-.5M1-8v-.5"),
   glyph('?', 8, "M0-13C3-18 11-14 6-9Q3-7 3-4M3 0v-.5"),
   glyph('\'', 2, "M1-16L0-12"),
+  glyph('-', 6, "M0-5H6"),
+  glyph('_', 8, "M0 2H8"),
+  glyph('/', 6, "M0 2L6-16"),
   glyph('\{', 6, "M6-17C0-17 6-7 0-7C6-7 0 4 6 4"),
   glyph('}', 6, "M0-17C6-17 0-7 6-7C0-7 6 4 0 4"),
 ]
 
 fn glyph_for(char: u8) -> read Glyph {
   glyphs.first_where(known => known.char == char.lower_ascii())
-    else panic("the sheet's own words are all that's written, and each letter of them has a glyph")
+    else panic("the sheet's own words have glyphs, and a name goes through `pencilled` first")
 }
 
 // Has to be called once on a canvas that's written on.
@@ -76,6 +79,27 @@ pub fn define_letters(edit canvas: Canvas) {
 // `size` is the height of a tall letter.
 pub fn text_width(text: Str, size: F64) -> F64 {
   text.bytes.sum(char => glyph_for(char).width + letter_spacing) * size / tall_letter
+}
+
+// Makes someone's name fit to write. A character without a glyph becomes `?`. A name wider than
+// `width` loses its middle, since files' names often differ only at one end.
+pub fn pencilled(name: Str, size: F64, width: F64) -> Text {
+  var text = ""
+  for char in name.chars {
+    has_glyph = glyphs.any(known => Char(known.char) == char.lower_ascii())
+    text.push_char(if has_glyph { char } else { '?' })
+  }
+
+  if text_width(text, size) <= width { return text }
+
+  var fitting = "..."
+  for kept in 1..text.size {
+    longer = "{text.first_bytes(kept / 2)}...{text.last_bytes(kept - kept / 2)}"
+    if text_width(longer, size) > width { break }
+    fitting = longer
+  }
+
+  fitting
 }
 
 // The space that `write_centered` takes.
@@ -131,3 +155,10 @@ expect wrap("plum blossom", 16, 1) == ["plum", "blossom"]
 expect wrap("just 2.5 m apart", 16, 1) == ["just", "2.5 m", "apart"]
 expect wrap("", 16, 85).is_empty()
 expect text_width("the quick brown fox jumps over a lazy dog 0123456789", 16) > 0
+expect pencilled("Zoë & <Co>\n.lion", 16, 300) == "Zo? ? ?Co??.lion"
+expect pencilled("my_routines/too-far.lion", 16, 300) == "my_routines/too-far.lion"
+expect pencilled("answers/of/this/week/ann.lion", 16, 190) == "answers/.../ann.lion"
+
+test "any name can be written in the room that it's given" (name: Text, rounds: u8) {
+  expect text_width(pencilled(name.repeat(rounds), 16, 190), 16) <= 190
+}
