@@ -7,7 +7,7 @@ import ./attempt { attempt, mishap_message, outcome_of }
 import ./contest { Entry, judge }
 import ./performance { perform }
 import ./routine
-import ./sheet { draw_sheet }
+import ./sheet { draw_contest_sheet, draw_sheet }
 import ./standings { escaped, standings_text }
 
 // Draws a lion dance on poles as an SVG. The fewest poles wins.
@@ -121,7 +121,9 @@ fn hold_contest(files: [cli.File], out: Path?) -> u8 {
       panic("the first in the standings was danced to its end")
     }
 
-    if write_drawing(sources, out, () => draw_sheet(leader)) is some(code) { return code }
+    if write_drawing(sources, out, () => draw_contest_sheet(contest, leader)) is some(code) {
+      return code
+    }
   }
 
   io.write_stdout(standings_text(contest)) catch e {

@@ -3,6 +3,8 @@ import shlex
 import server/scenarios { CommandResult, read_file, run_command, write_file }
 import ./model { Sample, is_too_long, model, text_of }
 import ./moves { Move }
+import ./scene { plates_in }
+import ./viewer { read_svg }
 
 fn with_tool(scene: fn()) {
   scenarios.run(main, autostart: false, files: [("in", "leap, leap\n")], scene)
@@ -381,6 +383,13 @@ test "a contest whose sheet can't be saved has no standings, and exits with 3" w
 test "a contest's sheet is the study of the first in the standings" with scenarios {
   with_tool(() => {
     _ = run_contest([("forest", forest), ("cy", cy), ("bo", bo), ("ann", thrifty)], "-o sheet.svg")
-    expect read_file("sheet.svg") == draw_sheet(attempt(bo))
+    some(svg) = read_file("sheet.svg") else panic("there's no sheet")
+    expect svg.contains(
+      "<title>bo: 8 leaps over 8 different gaps, 12.0 m in all, on 11 poles</title>"
+    )
+
+    // Its stage is the one that it has alone, and not that of another routine with the same score.
+    plates = [svg, run_command("bo").stdout].map(text => plates_in(read_svg(text).group("stage")))
+    expect plates[0] == plates[1]
   })
 }

@@ -12,7 +12,7 @@ import ./score { Score }
 
 const left = margin_left + square
 const width = 280.0
-const writing = Pen { color: graphite, width: 1.5 }
+pub const writing = Pen { color: graphite, width: 1.5 }
 const red_writing = Pen { color: red_ink, width: 1.8 }
 
 const listing_size = 14.0
@@ -47,9 +47,9 @@ fn challenge(score: Score) -> Text {
   "Can you fit the same {score.daring()}, onto fewer than {score.poles.with_commas()} poles?"
 }
 
-fn draw_heading(edit canvas: Canvas, text: Str, y: F64) {
-  write(edit canvas, text, point(left, y - 2), 19, Pen { ..writing, width: 1.9 })
-  canvas.sketch([point(left - 2, y + 8), point(left + text_width(text, 19), y + 7)], pencil)
+pub fn draw_heading(edit canvas: Canvas, text: Str, y: F64, x: F64 = left) {
+  write(edit canvas, text, point(x, y - 2), 19, Pen { ..writing, width: 1.9 })
+  canvas.sketch([point(x - 2, y + 8), point(x + text_width(text, 19), y + 7)], pencil)
 }
 
 fn draw_paragraph(edit canvas: Canvas, text: Str, y: F64, pen: Pen) {

@@ -1,27 +1,36 @@
 // Lays out the whole page.
 import ./canvas { Box, Canvas, Pen, graphite, pencil, point }
+import ./contest { Contest }
 import ./enlargement { draw_stage_with_enlargement }
-import ./lettering { define_letters, write }
+import ./lettering { define_letters, pencilled, text_width, write }
 import ./margin { draw_margin }
 import ./moves { Role }
-import ./paper { draw_paper, page_height, page_width }
+import ./paper { draw_paper, page_width }
 import ./pencilwork { pen_for }
 import ./performance { Performance }
 import ./plan { draw_plan }
+import ./scoreboard { draw_scoreboard }
+import ./standings { escaped }
 import ./studies { draw_studies }
 
+const page_height = 1200
 const stage_frame = Box { left: 70, top: 122, right: 1225, bottom: 830 }
 const plan_frame = Box { left: 60, top: 855, right: 370, bottom: 1180 }
 
 // The plan can reach 20 pixels past its frame, since it snaps to the squares and its arrows bow.
 const studies_frame = Box { left: 384, top: 865, right: 1250, bottom: 1180 }
 
+// A contest's page is longer. The standings go beside the plan, and the studies move below them.
+const contest_page_height = 1620
+const contest_plan_frame = Box { left: 60, top: 855, right: 680, bottom: 1250 }
+const scoreboard_frame = Box { left: 700, top: 855, right: 1250, bottom: 1250 }
+const contest_studies_frame = Box { left: 60, top: 1285, right: 1250, bottom: 1600 }
+
+const title_size = 36.0
+const title_width = 860.0
+
 pub fn draw_sheet(performance: Performance) -> Text {
-  var canvas = Canvas.new()
-  define_letters(edit canvas)
-  canvas.group("paper", draw_paper)
-  draw_title(edit canvas)
-  draw_key(edit canvas)
+  var canvas = start_page("Fewest Poles Wins", page_height)
   draw_stage_with_enlargement(edit canvas, performance, stage_frame)
   canvas.group("studies", (edit inner) => draw_studies(edit inner, performance, studies_frame))
   canvas.group("plan", (edit inner) => draw_plan(edit inner, performance, plan_frame))
@@ -29,9 +38,31 @@ pub fn draw_sheet(performance: Performance) -> Text {
   canvas.svg(page_width, page_height, "Fewest Poles Wins: {performance.score.summary()}")
 }
 
-fn draw_title(edit canvas: Canvas) {
-  write(edit canvas, "Fewest Poles Wins", point(80, 76), 36, Pen { color: graphite, width: 3 })
-  canvas.sketch([point(76, 94), point(250, 91), point(470, 93)], pencil)
+// `leader` is the performance of the first routine in the standings.
+pub fn draw_contest_sheet(contest: Contest, leader: Performance) -> Text {
+  name = contest.name_of(contest.standings[0])
+  var canvas = start_page(pencilled(name, title_size, title_width), contest_page_height)
+  draw_stage_with_enlargement(edit canvas, leader, stage_frame)
+  canvas.group("studies", (edit inner) => draw_studies(edit inner, leader, contest_studies_frame))
+  canvas.group("plan", (edit inner) => draw_plan(edit inner, leader, contest_plan_frame))
+  canvas.group("standings", (edit inner) => draw_scoreboard(edit inner, contest, scoreboard_frame))
+  canvas.group("margin", (edit inner) => draw_margin(edit inner, leader))
+  canvas.svg(page_width, contest_page_height, escaped("{name}: {leader.score.summary()}"))
+}
+
+fn start_page(title: Str, height: Int) -> Canvas {
+  var canvas = Canvas.new()
+  define_letters(edit canvas)
+  canvas.group("paper", (edit inner) => draw_paper(edit inner, height))
+  draw_title(edit canvas, title)
+  draw_key(edit canvas)
+  canvas
+}
+
+fn draw_title(edit canvas: Canvas, title: Str) {
+  write(edit canvas, title, point(80, 76), title_size, Pen { color: graphite, width: 3 })
+  length = text_width(title, title_size) + 9
+  canvas.sketch([point(76, 94), point(76 + length * 0.44, 91), point(76 + length, 93)], pencil)
 }
 
 fn draw_key(edit canvas: Canvas) {

@@ -114,14 +114,18 @@ fn expect_own_room(enlargement: Mark, stage: Mark, others: [Box]) {
   expect not stage.children.any(mark => Box.around(reach_of(mark)).overlaps(room))
 }
 
-fn expect_tidy(routine: Str) {
-  sheet = viewer.sheet_of(routine)
-  pictures = [sheet.group("stage"), sheet.group("plan")] + sheet.group("studies").groups("study")
+fn expect_tidy(routine: Str) { expect_tidy_page(viewer.sheet_of(routine), 1200) }
+
+fn expect_tidy_page(sheet: Mark, height: F64) {
+  expect sheet.get("height") == "{height}"
+  pictures = [sheet.group("stage"), sheet.group("plan")]
+    + sheet.group("studies").groups("study")
+    + sheet.groups("standings")
   boxes = pictures.map(picture => Box.around(reach_of(picture)))
     + writings_in(sheet.group("margin")).map(line => line.line_box())
     + sheet.writings().map(line => line.line_box())
 
-  page = Box { left: 0, top: 0, right: 1600, bottom: 1200 }
+  page = Box { left: 0, top: 0, right: 1600, bottom: height }
   for box in boxes { expect page.joined(box) == page }
   expect_apart(boxes)
   for enlargement in sheet.groups("enlargement") {
@@ -224,4 +228,26 @@ test "however far a dance goes, its writing is clear of the margin and of other 
   journey: Journey,
 ) {
   expect_tidy(journey.text())
+}
+
+// A detour before the leaps costs poles, and adds no daring.
+fn with_steps(steps: Int, leaps: Str) -> Text { "step ".repeat(steps) + leaps }
+
+test "a contest's sheet is tidy, whatever the names" (
+  names: [Text; 3],
+  sample: Sample,
+  steps: [Digits; 3],
+) {
+  leaps = "leap 3\n{text_of(Sample { ..sample, ending: none }.moves())}"
+  routines =
+    List.filled_by(10, n => (names[n % 3].repeat(n + 1) + "w", with_steps(steps[n % 3], leaps)))
+  expect_tidy_page(viewer.contest_sheet_of(routines), 1620)
+}
+
+test "a contest's sheet is tidy with the widest names, and with long dances" {
+  name = each("W".repeat(300), "i".repeat(300), "it's <a> \"name\" & \u{1}")
+  leaps = each("leap", "repeat 500 \{ leap 3 }", "turn left, repeat 40 \{ leap 4 }")
+  best = each(0, 1)
+  routines = List.filled_by(12, n => (name, with_steps(if n == best { 0 } else { 9 }, leaps)))
+  expect_tidy_page(viewer.contest_sheet_of(routines), 1620)
 }

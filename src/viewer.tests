@@ -1,11 +1,13 @@
 // Reads a sheet back as a viewer does, so that tests can ask where each mark is on the page.
+import ./attempt { attempt, outcome_of }
 import ./canvas { Box, Point, direction, point }
+import ./contest { Entry, judge }
 import ./lettering { text_width }
 import ./model { text_of }
 import ./moves { Move }
 import ./performance { perform }
 import ./routine { parse }
-import ./sheet { draw_sheet }
+import ./sheet { draw_contest_sheet, draw_sheet }
 
 // Where a group's origin and its two unit steps are on the page.
 pub data Axes { origin: Point, x: Point, y: Point }
@@ -18,6 +20,14 @@ pub data Mark { tag: Text, axes: Axes, children: List<Mark> }
 pub fn sheet_for(moves: [Move]) -> Mark { sheet_of(text_of(moves)) }
 
 pub fn sheet_of(routine: Str) -> Mark { read_svg(draw_sheet(perform(parse(routine)))) }
+
+// Each routine has a name and a text, and the first is the challenge.
+pub fn contest_sheet_of(routines: [(Text, Text)]) -> Mark {
+  challenge = attempt(routines[0].1)
+  answers = routines[1..].map(((name, text)) => Entry { name, outcome: outcome_of(text) })
+  contest = judge(routines[0].0, challenge.score, answers)
+  read_svg(draw_contest_sheet(contest, attempt(routines[contest.standings[0].position].1)))
+}
 
 pub fn read_svg(svg: Str) -> Mark {
   lines = svg.lines().map(line => "{line}")
@@ -86,7 +96,7 @@ fn transformed(outer: Axes, transform: Str) -> Axes {
 
 pub fn Mark.get(self, name: Str) -> Text { attribute(@tag, name) }
 pub fn Mark.place(self) -> Point { @axes.origin }
-pub fn Mark.text(self) -> Text { @get("aria-label") }
+pub fn Mark.text(self) -> Text { @get("aria-label").replace("&#39;", "'") }
 pub fn Mark.is_writing(self) -> Bool { @get("role") == "img" }
 
 // These four look only at the marks directly inside a group.
