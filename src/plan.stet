@@ -62,10 +62,12 @@ fn mark_opening(edit canvas: Canvas, role: Role, center: Point, reach: F64) {
   canvas.stroke(path, Pen { color: pen_for(role).color, width: 2.2 })
 }
 
-// The marks' row hangs below the frame, so that it takes no room from the poles.
+// The marks' row hangs below the frame, so that it takes no room from the poles. The captions are
+// raised to keep their descenders out of it.
 fn draw_key(edit canvas: Canvas, frame: Box) {
-  draw_caption(edit canvas, frame, 0, "from above: landings per pole", pen_for(:head))
-  draw_caption(edit canvas, frame, 1, "gold poles were used again", pen_for(:head))
+  raised = Box { ..frame, bottom: frame.bottom - 4 }
+  draw_caption(edit canvas, raised, 0, "from above: landings per pole", pen_for(:head))
+  draw_caption(edit canvas, raised, 1, "gold poles were used again", pen_for(:head))
   canvas.group("opening-key", (edit inner) => {
     for (role, x) in [(Role.head, -104.0), (Role.tail, 16.0)] {
       center = point(frame.center().x + x, frame.bottom + 9)

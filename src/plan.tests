@@ -96,3 +96,9 @@ test "the opening poles are marked even where the poles are too small to see" {
     else panic("misplaced: a pole")
   expect_true_opening(plan, view, tracks, 0)
 }
+
+test "the key is clear of the descenders above it" {
+  plan = sheet_for([]).group("plan")
+  lowest = plan.writings().map(line => line.axes.at(point(0, 7)).y).max() else panic("no captions")
+  expect plan.group("opening-key").writings().all(line => line.line_box().top > lowest)
+}
