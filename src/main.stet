@@ -121,7 +121,8 @@ fn hold_contest(files: [cli.File], out: Path?) -> u8 {
       panic("the first in the standings was danced to its end")
     }
 
-    if write_drawing(sources, out, () => draw_contest_sheet(contest, leader)) is some(code) {
+    if write_drawing(sources, out, () => draw_contest_sheet(contest, challenge, leader))
+        is some(code) {
       return code
     }
   }

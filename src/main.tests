@@ -387,6 +387,7 @@ test "a contest's sheet is the study of the first in the standings" with scenari
     expect svg.contains(
       "<title>bo: 8 leaps over 8 different gaps, 12.0 m in all, on 11 poles</title>"
     )
+    expect svg.contains("aria-label='13 poles saved'")
 
     // Its stage is the one that it has alone, and not that of another routine with the same score.
     plates = [svg, run_command("bo").stdout].map(text => plates_in(read_svg(text).group("stage")))

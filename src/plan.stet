@@ -3,7 +3,8 @@ import ./canvas { Box, Canvas, Pen, Point, curve, oval, paper_color, pencil, poi
 import ./dance { Dance }
 import ./flights { Camera, distinct_flights, flight_on }
 import ./floor { Spot, metres_per_square }
-import ./lettering { write, write_centered }
+import ./lettering { pencilled, text_width, write, write_centered }
+import ./margin { draw_heading, writing }
 import ./moves { Role }
 import ./paper { square }
 import ./pencilwork { caption_height, draw_arrowhead, draw_caption, pen_for }
@@ -12,8 +13,61 @@ import ./performance { Performance }
 const reused_color: Str = "#ffd75e"
 
 pub fn draw_plan(edit canvas: Canvas, performance: Performance, frame: Box) {
-  dance = performance.dance
-  camera = from_above(dance.poles.keys(), Box { ..frame, bottom: frame.bottom - caption_height })
+  picture = Box { ..frame, bottom: frame.bottom - caption_height }
+  draw_floor(edit canvas, performance.dance, from_above(performance.dance.poles.keys(), picture))
+  draw_key(edit canvas, frame)
+}
+
+// The challenge's plan, and to its right the winner's, at the largest scale that suits both.
+pub fn draw_both_plans(
+  edit canvas: Canvas,
+  challenge: Performance,
+  winner: Performance,
+  name: Str,
+  frame: Box,
+) {
+  saved = challenge.score.poles - winner.score.poles
+  draw_heading(
+    edit canvas,
+    "{saved.with_noun("pole", "poles")} saved",
+    frame.top + 25,
+    frame.left + 20,
+  )
+
+  // A plan can reach 20 pixels past its picture, so there's twice that between the two.
+  both = Box { ..frame, top: frame.top + 90, bottom: frame.bottom - caption_height }
+  left = Box { ..both, right: both.center().x - 20 }
+  right = Box { ..both, left: both.center().x + 20 }
+  pixels = min(
+    square_size(challenge.dance.poles.keys(), left),
+    square_size(winner.dance.poles.keys(), right),
+  )
+
+  draw_named_floor(edit canvas, challenge, "the challenge", left, pixels)
+  draw_named_floor(edit canvas, winner, name, right, pixels)
+  draw_key(edit canvas, frame)
+}
+
+fn draw_named_floor(
+  edit canvas: Canvas,
+  performance: Performance,
+  name: Str,
+  picture: Box,
+  pixels: F64,
+) {
+  poles = ": {performance.score.poles.with_commas()} poles"
+  label = pencilled(name, 14, picture.width() - text_width(poles, 14)) + poles
+  canvas.group("floor", (edit inner) => {
+    write_centered(edit inner, label, point(picture.center().x, picture.top - 32), 14, writing)
+    draw_floor(
+      edit inner,
+      performance.dance,
+      centered(performance.dance.poles.keys(), picture, pixels),
+    )
+  })
+}
+
+fn draw_floor(edit canvas: Canvas, dance: Dance, camera: Camera) {
   radius = min(camera.east.x * metres_per_square * 0.44, 11)
 
   // Each path bows to its own left, so that a way back doesn't lie on the way out.
@@ -47,8 +101,6 @@ pub fn draw_plan(edit canvas: Canvas, performance: Performance, frame: Box) {
       mark_opening(edit inner, role, center, max(radius + 2.5, 5))
     }
   })
-
-  draw_key(edit canvas, frame)
 }
 
 // The head's pole is boxed and the tail's is ringed, so the two can be told apart where they
@@ -90,17 +142,23 @@ fn count_landings(dance: Dance) -> Map<Spot, Int> {
   landings
 }
 
-// Where there's room, a square of the floor is a whole or half number of the paper's.
 fn from_above(spots: [Spot], frame: Box) -> Camera {
-  floor = Box.around(spots.map(spot => point(F64(spot.x), -F64(spot.y))))
-  fitting = min(frame.width() / (floor.width() + 1), frame.height() / (floor.height() + 1))
-  pixels = if fitting < square {
-    fitting
-  } else {
-    min((fitting / square * 2).floor() / 2, 3) * square
-  }
+  centered(spots, frame, square_size(spots, frame))
+}
 
-  origin = frame.center() - floor.center() * pixels
+fn floor_of(spots: [Spot]) -> Box {
+  Box.around(spots.map(spot => point(F64(spot.x), -F64(spot.y))))
+}
+
+// In pixels. Where there's room, a square of the floor is a whole or half number of the paper's.
+fn square_size(spots: [Spot], frame: Box) -> F64 {
+  floor = floor_of(spots)
+  fitting = min(frame.width() / (floor.width() + 1), frame.height() / (floor.height() + 1))
+  if fitting < square { fitting } else { min((fitting / square * 2).floor() / 2, 3) * square }
+}
+
+fn centered(spots: [Spot], frame: Box, pixels: F64) -> Camera {
+  origin = frame.center() - floor_of(spots).center() * pixels
   Camera {
     origin: (origin / square).map(n => n.round()) * square,
     east: point(pixels / metres_per_square, 0),

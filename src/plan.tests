@@ -1,10 +1,10 @@
 import ./canvas { Point }
-import ./model { Hop, Sample, Tracks, gallery, model, moves_of }
+import ./model { Hop, Sample, Tracks, gallery, model, moves_of, text_of }
 import ./moves { Move }
 import ./performance { perform }
 import ./routine { parse }
 import ./scene { View, role_of, views_fitting }
-import ./viewer { Mark, is_near, sheet_for }
+import ./viewer { Mark, contest_sheet_of, is_near, sheet_for }
 
 test "landings are counted for both dancers" {
   landings = count_landings(perform(parse("leap, rear, leap, turn left")).dance)
@@ -27,8 +27,7 @@ fn is_arrow_of(arrow: Mark, hop: Hop, view: View, radius: F64) -> Bool {
 }
 
 // The key says which mark is whose, and each goes round its pole without hiding it.
-fn expect_true_opening(plan: Mark, view: View, tracks: Tracks, radius: F64) {
-  key = plan.group("opening-key")
+fn expect_true_opening(plan: Mark, key: Mark, view: View, tracks: Tracks, radius: F64) {
   marks = plan.group("opening").paths()
   expect marks.size == 2
   for (words, spot) in [("head starts", tracks.head[0]), ("tail starts", tracks.tail[0])] {
@@ -47,6 +46,11 @@ fn expect_true_opening(plan: Mark, view: View, tracks: Tracks, radius: F64) {
 
 fn expect_true_plan(moves: [Move]) {
   plan = sheet_for(moves).group("plan")
+  _ = expect_true_floor(plan, plan.group("opening-key"), moves)
+}
+
+// Returns the size of a square.
+fn expect_true_floor(plan: Mark, key: Mark, moves: [Move]) -> F64 {
   tracks = model(moves)
   flown = tracks.flown()
   discs = plan.groups("pole").map(pole => pole.paths()[0])
@@ -54,7 +58,7 @@ fn expect_true_plan(moves: [Move]) {
   [view] = views_fitting(discs.map(disc => disc.center()), tracks.poles(), [north_up])
     else panic("misplaced: a pole")
   radius = (discs[0].start() - discs[0].center()).length()
-  expect_true_opening(plan, view, tracks, radius)
+  expect_true_opening(plan, key, view, tracks, radius)
 
   writings = plan.writings()
   for spot in tracks.poles() {
@@ -74,6 +78,7 @@ fn expect_true_plan(moves: [Move]) {
   arrows = plan.paths().filter(path => path.get("d").contains("C"))
   expect flown.all(hop => arrows.any(arrow => is_arrow_of(arrow, hop, view, radius)))
   expect arrows.all(arrow => flown.any(hop => is_arrow_of(arrow, hop, view, radius)))
+  view.axes.x.x
 }
 
 test "the plan counts each pole's landings, and gilds those with two or more" (sample: Sample) {
@@ -94,11 +99,45 @@ test "the opening poles are marked even where the poles are too small to see" {
   centers = plan.groups("pole").map(pole => pole.paths()[0].center())
   [view] = views_fitting(centers, tracks.poles(), [(point(1, 0), point(0, -1))])
     else panic("misplaced: a pole")
-  expect_true_opening(plan, view, tracks, 0)
+  expect_true_opening(plan, plan.group("opening-key"), view, tracks, 0)
 }
 
 test "the key is clear of the descenders above it" {
   plan = sheet_for([]).group("plan")
   lowest = plan.writings().map(line => line.axes.at(point(0, 7)).y).max() else panic("no captions")
   expect plan.group("opening-key").writings().all(line => line.line_box().top > lowest)
+}
+
+fn expect_both_plans(challenge: Str, winner: Str) {
+  plans = contest_sheet_of([("c", challenge), ("out", "hop"), ("w", winner)]).group("plan")
+  [left, right] = plans.groups("floor") else panic("expected two plans")
+  key = plans.group("opening-key")
+  sizes = [(left, challenge), (right, winner)].map(
+    ((floor, text)) => expect_true_floor(floor, key, moves_of(text))
+  )
+  expect (sizes[0] - sizes[1]).abs() < 0.1
+
+  poles = [challenge, winner].map(text => model(moves_of(text)).poles().size)
+  saved = poles[0] - poles[1]
+  expect left.writings()[0].text() == "the challenge: {poles[0]} poles"
+  expect right.writings()[0].text() == "w: {poles[1]} poles"
+  expect plans.writings()[0].text()
+    == if saved == 1 { "1 pole saved" } else { "{saved} poles saved" }
+}
+
+test "a winner's plan is beside the challenge's, at one scale, whichever is the larger" {
+  expect_both_plans("step, leap", "leap")
+  expect_both_plans("repeat 4 \{ leap, wheel left, leap }", "repeat 8 \{ leap }")
+}
+
+test "both plans are true to their dances" (sample: Sample) {
+  winner = "leap\n{text_of(Sample { ..sample, ending: none }.moves())}"
+  expect_both_plans("repeat 120 \{ step }\n{winner}", winner)
+}
+
+test "if the challenge stands, its plan is the only one" {
+  plan = contest_sheet_of([("c", "leap 3"), ("a", "step, step, step, leap 3")]).group("plan")
+  _ = expect_true_floor(plan, plan.group("opening-key"), moves_of("leap 3"))
+  expect plan.groups("floor").is_empty()
+  expect not plan.writings().any(line => line.text().ends_with("saved"))
 }

@@ -8,7 +8,7 @@ import ./moves { Role }
 import ./paper { draw_paper, page_width }
 import ./pencilwork { pen_for }
 import ./performance { Performance }
-import ./plan { draw_plan }
+import ./plan { draw_both_plans, draw_plan }
 import ./scoreboard { draw_scoreboard }
 import ./standings { escaped }
 import ./studies { draw_studies }
@@ -21,10 +21,10 @@ const plan_frame = Box { left: 60, top: 855, right: 370, bottom: 1180 }
 const studies_frame = Box { left: 384, top: 865, right: 1250, bottom: 1180 }
 
 // A contest's page is longer. The standings go beside the plan, and the studies move below them.
-const contest_page_height = 1620
-const contest_plan_frame = Box { left: 60, top: 855, right: 680, bottom: 1250 }
-const scoreboard_frame = Box { left: 700, top: 855, right: 1250, bottom: 1250 }
-const contest_studies_frame = Box { left: 60, top: 1285, right: 1250, bottom: 1600 }
+const contest_page_height = 1640
+const contest_plan_frame = Box { left: 60, top: 855, right: 680, bottom: 1270 }
+const scoreboard_frame = Box { left: 700, top: 855, right: 1250, bottom: 1270 }
+const contest_studies_frame = Box { left: 60, top: 1305, right: 1250, bottom: 1620 }
 
 const title_size = 36.0
 const title_width = 860.0
@@ -39,12 +39,19 @@ pub fn draw_sheet(performance: Performance) -> Text {
 }
 
 // `leader` is the performance of the first routine in the standings.
-pub fn draw_contest_sheet(contest: Contest, leader: Performance) -> Text {
+pub fn draw_contest_sheet(contest: Contest, challenge: Performance, leader: Performance) -> Text {
   name = contest.name_of(contest.standings[0])
   var canvas = start_page(pencilled(name, title_size, title_width), contest_page_height)
   draw_stage_with_enlargement(edit canvas, leader, stage_frame)
   canvas.group("studies", (edit inner) => draw_studies(edit inner, leader, contest_studies_frame))
-  canvas.group("plan", (edit inner) => draw_plan(edit inner, leader, contest_plan_frame))
+  canvas.group("plan", (edit inner) => {
+    if contest.standings[0].has_won() {
+      draw_both_plans(edit inner, challenge, leader, name, contest_plan_frame)
+    } else {
+      draw_plan(edit inner, leader, contest_plan_frame)
+    }
+  })
+
   canvas.group("standings", (edit inner) => draw_scoreboard(edit inner, contest, scoreboard_frame))
   canvas.group("margin", (edit inner) => draw_margin(edit inner, leader))
   canvas.svg(page_width, contest_page_height, escaped("{name}: {leader.score.summary()}"))

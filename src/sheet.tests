@@ -128,6 +128,7 @@ fn expect_tidy_page(sheet: Mark, height: F64) {
   page = Box { left: 0, top: 0, right: 1600, bottom: height }
   for box in boxes { expect page.joined(box) == page }
   expect_apart(boxes)
+  expect_apart(sheet.group("plan").groups("floor").map(floor => Box.around(reach_of(floor))))
   for enlargement in sheet.groups("enlargement") {
     expect_own_room(enlargement, pictures[0], boxes[1..])
   }
@@ -241,7 +242,7 @@ test "a contest's sheet is tidy, whatever the names" (
   leaps = "leap 3\n{text_of(Sample { ..sample, ending: none }.moves())}"
   routines =
     List.filled_by(10, n => (names[n % 3].repeat(n + 1) + "w", with_steps(steps[n % 3], leaps)))
-  expect_tidy_page(viewer.contest_sheet_of(routines), 1620)
+  expect_tidy_page(viewer.contest_sheet_of(routines), 1640)
 }
 
 test "a contest's sheet is tidy with the widest names, and with long dances" {
@@ -249,5 +250,5 @@ test "a contest's sheet is tidy with the widest names, and with long dances" {
   leaps = each("leap", "repeat 500 \{ leap 3 }", "turn left, repeat 40 \{ leap 4 }")
   best = each(0, 1)
   routines = List.filled_by(12, n => (name, with_steps(if n == best { 0 } else { 9 }, leaps)))
-  expect_tidy_page(viewer.contest_sheet_of(routines), 1620)
+  expect_tidy_page(viewer.contest_sheet_of(routines), 1640)
 }

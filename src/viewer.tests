@@ -26,7 +26,8 @@ pub fn contest_sheet_of(routines: [(Text, Text)]) -> Mark {
   challenge = attempt(routines[0].1)
   answers = routines[1..].map(((name, text)) => Entry { name, outcome: outcome_of(text) })
   contest = judge(routines[0].0, challenge.score, answers)
-  read_svg(draw_contest_sheet(contest, attempt(routines[contest.standings[0].position].1)))
+  leader = attempt(routines[contest.standings[0].position].1)
+  read_svg(draw_contest_sheet(contest, challenge, leader))
 }
 
 pub fn read_svg(svg: Str) -> Mark {
