@@ -75,6 +75,8 @@ fn holds_routine(contents: [u8]) -> Bool {
 
 // Returns the exit code if the drawing wasn't written, after saying why.
 fn write_drawing(sources: [Source], out: Path?, draw: fn() -> Text) -> u8? {
+  claim before io.save_or_print(path, _) { would_overwrite(sources, path) returned false }
+
   is_same = would_overwrite(sources, out) catch e { return report(lost_output, "{e}") }
   if is_same {
     return report(bad_input, "the drawing would overwrite the routine")
@@ -100,6 +102,9 @@ fn dance_alone(path: Path?, out: Path?) -> u8 {
 
 // The first file is the challenge, and the rest are its answers.
 fn hold_contest(files: [cli.File], out: Path?) -> u8 {
+  // The check against overwriting is given as many routines as were named, placed or not.
+  claim before write_drawing(checked, _, _) { checked.size == files.size }
+
   sources = files.map(file => read_source(file.path())) catch e { return report(bad_input, "{e}") }
 
   name = files[0].text()
