@@ -64,11 +64,7 @@ fn count_below(ascending: [Int], poles: Int) -> Int {
   proved require ascending.is_sorted()
   claim result == ascending.count(other => other < poles)
 
-  fewer = ascending.partition_point(other => other < poles)
-  proof count_range(ascending[fewer..], other => other < poles)
-  prove ascending[..fewer].count(other => other < poles) == fewer
-  proof count_join(ascending[..fewer], ascending[fewer..], other => other < poles)
-  fewer
+  ascending.partition_point(other => other < poles)
 }
 
 fn ascending_poles(entries: [Entry], to_beat: Score) -> List<Int> {
