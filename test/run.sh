@@ -121,3 +121,16 @@ END
 expect_exit 0 "$PROGRAM" in
 expect_text err '9,800 leaps'
 [ "$(wc -c < out)" -lt 50000000 ]
+
+# Two such dances can share a sheet, and a contest can have many answers.
+{ sed 's/50/49/' in; echo 'repeat 100 { step }'; } > challenge
+sed 's/50/49/' in > answer
+expect_exit 0 "$PROGRAM" --against challenge answer in -o sheet.svg
+expect_text out 'winner: answer'
+[ "$(wc -c < sheet.svg)" -lt 60000000 ]
+
+printf 'step, leap\n' > challenge
+printf 'leap\n' > a
+expect_exit 0 "$PROGRAM" -o sheet.svg --against challenge $(yes a | head -n 20000)
+expect_text out '20,001. challenge: 5 poles (the challenge)'
+expect_text sheet.svg 'and 19,993 more'
