@@ -43,14 +43,17 @@ None.
 - Beat 0 is inked or given a close-up only if no move is danced. A beat on which the dancers only turn
   or hold still gets a close-up only if the dance has no other kind.
 - A dance that's a thin strip also has its boldest stretch enlarged, in the room that it leaves on the
-  stage. That's the beats around its longest leap, and of equals, the boldest in all.
+  stage. That's the beats around its longest leap, and of equals, the boldest in all. The enlargement
+  shows only those beats' poles, and a dashed line marks them on the whole dance.
+- A level strip moves to the top of the stage, and any other keeps its place and gives up a corner.
+  There's no enlargement unless it's at least 1.5 times as large, with room to measure any leap.
 - Whichever way the lion travels, both dancers' legs come out from beneath the cloth.
 - The tail dancer's hands grip the head dancer's sash, by its band or its loose ends, when he can
   reach it. Otherwise they grip the hem on the cloth's far side, and pull it to them. His arms keep
   their length.
 - Only the head's leaps are measured. A figure that has no room is left out.
 - On the plan, the opening pose counts as a landing, and turning or rearing doesn't. A pole with two
-  landings or more is gold. The head's and the tail's opening poles are marked.
+  landings or more is gold. The head's opening pole is boxed, and the tail's is ringed in blue.
 - The margin copies out 15 rows of the routine and 50 strokes of each tally, and says if there's more.
 - A refused leap of more than 6 squares is drawn as 6, but its caption and any measurement are true.
 - Past 10,000 poles or arcs, those that fall on the same pixel are drawn once. A vast dance isn't
@@ -65,9 +68,11 @@ None.
 - The first of these stops a contest, with one message, no standings and no sheet: no answer, a `-` or
   a file that can't be read; a challenge that can't be danced to its end, whose score isn't printed; a
   challenge without leaps; an `-o` that would overwrite a routine; a sheet that can't be written.
+- If the standings can't be printed, the exit code is 3, and a sheet that was saved stays.
+- If `--against` is given twice, the last one counts, as with `-o`.
 - Names are printed as typed. Control characters, direction marks and bytes that aren't UTF-8 are
   escaped, as they are in messages.
 - The sheet is drawn only with `-o`. It's the study of the first routine in the standings, with the
   first eight standings and the winners ringed in red. If an answer won, the challenge's plan is
   beside its plan, at one scale.
-- On the sheet, a long name is shortened, and a character that the pencil lacks becomes `?`.
+- On the sheet, a long name loses its middle, and a character that the pencil lacks becomes `?`.

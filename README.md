@@ -45,6 +45,39 @@ A move is impossible if it would:
 The margin circles leaps over poles. To beat a friend, match their leaps, their number of different
 gaps and their total length, on fewer poles.
 
+## A contest
+
+    tmp/main --against routines/forest.lion routines/thrifty.lion routines/too-far.lion -o tmp/won.svg
+
+prints the standings on standard output:
+
+    to beat: 8 leaps over 8 different gaps, 12.0 m in all, on 24 poles
+    1. routines/thrifty.lion: 11 poles
+    2. routines/forest.lion: 24 poles (the challenge)
+    out. routines/too-far.lion: line 3: Beat 4: leap 4 would put the dancers 3.0 m apart, and the costume allows 2.5 m.
+    winner: routines/thrifty.lion
+
+An answer is placed if it's danced to its end with the challenge's daring, no more and no less. Any
+other is out, and its line says why. Routines with as many poles share a place. The answers with the
+fewest win, if that's fewer than the challenge's, and otherwise the challenge stands.
+
+A contest is drawn only with `-o`. The sheet is the study of the first routine in the standings, on a
+longer page. It adds the first eight standings and, if an answer won, the challenge's plan beside
+that answer's.
+
+The exit code is 0 whoever wins. The first of these stops a contest, with no standings and no sheet:
+
+| Fault | Exit code |
+|-|-|
+| there's no answer, a file is given as `-`, or a file can't be read | 2 |
+| the challenge can't be danced to its end | 1 or 2, as it gives alone |
+| the challenge has no leap | 2 |
+| `-o` would overwrite any of the routines | 2 |
+| the sheet can't be written | 3 |
+
+A routine can still come through a pipe that has a name, such as `/dev/stdin`. `-o` then refuses any
+file that isn't blank and either reads as a routine or has just the bytes that were piped.
+
 ## The limit
 
 A dance may have 10,000 moves at most. They're the head's moves, with repeats written out, so turns
@@ -58,6 +91,9 @@ The longest dances cost about this much:
 |-|-|-|-|
 | leaps in a row, on 20,002 poles | 0.1 s | 25 MB | 6 MB |
 | rows of leaps that cover an area, on about as many | under 1 s | 140 MB | 45 MB |
+
+In a contest, the limit is for each routine. Judging 1,000 of the longest takes about 1.5 s, and a
+sheet with two that cover an area takes under 1 s and 170 MB, for a file of 50 MB.
 
 The routine's text has no limit, and is read whole. Repeats nested 100,000 deep can take several
 seconds.
@@ -82,10 +118,23 @@ seconds.
   leapt between in either direction, the leaps' total length in squares, and one pole for each that
   rose.
 
+**Proved of a contest,** from each routine's score, or the fact that it stopped, to the standings:
+- Each routine is listed once. It's placed exactly when it finished with the challenge's leaps, gaps
+  and length.
+- A place is one more than the number of placed routines with fewer poles. Better places are listed
+  first, and those that are out last.
+- The winners are exactly the placed answers with the fewest poles, if that's fewer than the
+  challenge's.
+- The answers' order changes nobody's place, and not who wins.
+
+That each routine is entered with the score or the message that it gives alone, the order within a
+tie and among those that are out, and the printed lines, are only tested.
+
 It's also proved that a longer leap ranks as bolder, with a rear between a leap of 2 and one of 3, that
-a routine that's too long has no drawing saved or printed, and that nothing is saved until the check
-against overwriting the routine has passed. That check itself, the choice of which beats to ink, and
-that a routine that's too long writes just its message, are only tested.
+a routine that's too long has no drawing saved or printed when it's danced alone, and that nothing is
+saved until the check against overwriting has passed. That check itself, in a contest too, the choice
+of which beats to ink or enlarge, and that a routine that's too long writes just its message, are only
+tested.
 
 The proofs stop before any text is read or written, and before anything is drawn. They're about runs
 that finish, so they don't rule out a crash or running out of memory.
@@ -93,9 +142,10 @@ that finish, so they don't rule out a crash or running out of memory.
 **Only tested:** reading a routine's text, turning squares into metres, the wording of the score and
 the notes, the exit codes, and the whole drawing. The tests read the SVG back, and compare it with a
 separate model of the dance, on about 50 fixed routines and on generated ones. They check that:
-- on the stage and in the close-ups, each pole, arc, dancer, measurement and red cross is where the
-  dance put it, to within a pixel, and each label is true.
-- the plan has each pole's landings, and gold on just those with two or more.
+- on the stage, in its enlargement and in the close-ups, each pole, arc, dancer, measurement and red
+  cross is where the dance put it, to within a pixel, and each label is true.
+- the plan has each pole's landings, gold on just those with two or more, and the opening poles marked.
+- a contest's sheet has the true standings, rings round just the winners, and both plans at one scale.
 - the margin has the true score and note, and only the refused move of the routine is red.
 - the pictures and all the writing stay on the page, no picture runs into another or into the margin,
   and no writing overlaps other writing.
@@ -103,7 +153,7 @@ separate model of the dance, on about 50 fixed routines and on generated ones. T
 Other tests draw the lion in every figure that a routine can give it, and check that the legs come out
 from beneath the cloth, and that the tail dancer grips the sash or the hem without stretching his arms.
 
-Past 10,000 poles, the tests cover the thinning and the sizes of two dances' files, and not
+Past 10,000 poles, the tests cover the thinning and the sizes of three files, and not
 where the marks are. The rest of the lion's looks, and the letters' shapes, were only checked by eye.
 
 **Checked as it runs:** that each letter on the sheet has a shape, that each coordinate is finite, and
