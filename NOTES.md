@@ -20,12 +20,20 @@ None.
     the challenge's.
 11. Each routine in a contest scores as it does alone, and the answers' order changes nobody's place.
 12. `-o` never overwrites any routine in a contest, even one that's out.
+13. With `--poles N`, no more than N poles ever stand, even after the tail's last beat.
+14. A routine that fits on N poles gives the same sheet, score and exit code as it does without
+    `--poles`.
 
 ## Other rules
 - The same daring is the same number of leaps, number of different gaps and total length.
 - Both of a dancer's feet land on one pole.
 - The tail finishes its move when the head's next one is refused. The sheet shows the routine as if
   it had ended there, with the refused move in red.
+- With `--poles`, a move needs the poles for both dancers' landings. If there are too few, it's refused
+  on the head's beat, even if only the tail would lack one. So a dance can stop with one pole unused.
+- The red cross for such a move is where no pole stands: at the head's landing, or at the tail's if the
+  head's has a pole.
+- If `--poles` is given twice, the last one counts.
 - The costume's stretch is measured across the floor, from pole to pole. All poles are equally tall.
 - A leap is from 2 to 4,294,967,295 squares, and a repeat needs a count of at least 1 and something
   to repeat. Anything else is a mistake in the text, and gives no drawing.
@@ -54,6 +62,7 @@ None.
 - Only the head's leaps are measured. A figure that has no room is left out.
 - On the plan, the opening pose counts as a landing, and turning or rearing doesn't. A pole with two
   landings or more is gold. The head's opening pole is boxed, and the tail's is ringed in blue.
+- The plan's key is at least a square of the paper above the page's bottom edge.
 - The margin copies out 15 rows of the routine and 50 strokes of each tally, and says if there's more.
 - A refused leap of more than 6 squares is drawn as 6, but its caption and any measurement are true.
 - Past 10,000 poles or arcs, those that fall on the same pixel are drawn once. A vast dance isn't
@@ -75,4 +84,5 @@ None.
 - The sheet is drawn only with `-o`. It's the study of the first routine in the standings, with the
   first eight standings and the winners ringed in red. If an answer won, the challenge's plan is
   beside its plan, at one scale.
-- On the sheet, a long name loses its middle, and a character that the pencil lacks becomes `?`.
+- On the sheet, a long name loses its middle, and a character that the pencil lacks becomes `?`. It
+  has round brackets, for names such as `ann (1).lion`.
