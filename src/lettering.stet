@@ -57,6 +57,8 @@ const glyphs: List<Glyph> = [
   glyph('-', 6, "M0-5H6"),
   glyph('_', 8, "M0 2H8"),
   glyph('/', 6, "M0 2L6-16"),
+  glyph('(', 4, "M4-17C-1-12-1-1 4 4"),
+  glyph(')', 4, "M0-17C5-12 5-1 0 4"),
   glyph('\{', 6, "M6-17C0-17 6-7 0-7C6-7 0 4 6 4"),
   glyph('}', 6, "M0-17C6-17 0-7 6-7C0-7 6 4 0 4"),
 ]
@@ -157,6 +159,7 @@ expect wrap("", 16, 85).is_empty()
 expect text_width("the quick brown fox jumps over a lazy dog 0123456789", 16) > 0
 expect pencilled("Zoë & <Co>\n.lion", 16, 300) == "Zo? ? ?Co??.lion"
 expect pencilled("my_routines/too-far.lion", 16, 300) == "my_routines/too-far.lion"
+expect pencilled("ann (1).lion", 16, 300) == "ann (1).lion"
 expect pencilled("answers/of/this/week/ann.lion", 16, 190) == "answers/.../ann.lion"
 
 test "any name can be written in the room that it's given" (name: Text, rounds: u8) {

@@ -252,3 +252,10 @@ test "a contest's sheet is tidy with the widest names, and with long dances" {
   routines = List.filled_by(12, n => (name, with_steps(if n == best { 0 } else { 9 }, leaps)))
   expect_tidy_page(viewer.contest_sheet_of(routines), 1640)
 }
+
+test "a name keeps its round brackets in the title, the standings and the plan" {
+  sheet = viewer.contest_sheet_of([("c.lion", "step, leap"), ("ann (1).lion", "leap")])
+  expect writings_in(sheet).map(line => line.text()).filter(text => text.starts_with("ann"))
+    == ["ann (1).lion", "ann (1).lion: 3 poles", "ann (1).lion"]
+  expect_tidy_page(sheet, 1640)
+}
