@@ -13,7 +13,8 @@ import ./scoreboard { draw_scoreboard }
 import ./standings { escaped }
 import ./studies { draw_studies }
 
-const page_height = 1200
+// The last row of squares is a margin for the plan's key, which hangs below the plan's frame.
+const page_height = 1220
 const stage_frame = Box { left: 70, top: 122, right: 1225, bottom: 830 }
 const plan_frame = Box { left: 60, top: 855, right: 370, bottom: 1180 }
 

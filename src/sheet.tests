@@ -114,7 +114,7 @@ fn expect_own_room(enlargement: Mark, stage: Mark, others: [Box]) {
   expect not stage.children.any(mark => Box.around(reach_of(mark)).overlaps(room))
 }
 
-fn expect_tidy(routine: Str) { expect_tidy_page(viewer.sheet_of(routine), 1200) }
+fn expect_tidy(routine: Str) { expect_tidy_page(viewer.sheet_of(routine), 1220) }
 
 fn expect_tidy_page(sheet: Mark, height: F64) {
   expect sheet.get("height") == "{height}"
@@ -173,6 +173,12 @@ test "the key gives the head the solid line, and the tail the dashed one" {
       .filter(path => path.get("id") == "" and (path.end() - label.place()).length() < 20)
     expect beside.map(role_of) == [role, role]
   }
+}
+
+test "the plan's key is a square or more above the page's bottom edge" {
+  sheet = viewer.sheet_of("leap")
+  key = Box.around(reach_of(sheet.group("plan").group("opening-key")))
+  expect sheet.get("height").to_float() is some(height) and key.bottom + 20 <= height
 }
 
 test "a plan that fills its frame stays clear of a close-up that fills its panel" {
