@@ -6,15 +6,19 @@ import ./moves { Dancer, Move, Role }
 pub const costume_squares = 5
 pub const max_moves = 10_000
 
+// The most poles that may stand, counting the opening two.
+pub type PoleLimit = Int where 2 <= it <= 4_294_967_295
+
 // Where the dancers are when a beat ends, and the moves that brought them there. A dancer with no
 // move holds still, as the tail does on the first beat and the head does on the last.
 pub data Beat { head: Dancer, tail: Dancer, head_move: Move?, tail_move: Move? }
 
 // Why a move is impossible.
 pub type Fault =
-  | shared_pole    // the head would land on the tail's pole
-  | overstretched  // the dancers would be farther apart than the costume is long
-  | inside_out     // the head would pass over the tail
+  | shared_pole              // the head would land on the tail's pole
+  | overstretched            // the dancers would be farther apart than the costume is long
+  | inside_out               // the head would pass over the tail
+  | out_of_poles(PoleLimit)  // the head's landing or the tail's would need a pole too many
 
 // The head would have come down at `landing`, on the beat when the tail reached `tail`.
 pub data Refusal { fault: Fault, landing: Spot, tail: Spot }
@@ -22,7 +26,8 @@ pub data Refusal { fault: Fault, landing: Spot, tail: Spot }
 pub type Dance {
   pub readonly beats: List<Beat>,       // beat 0 is the opening pose
   pub readonly poles: Map<Spot, Size>,  // the beat on which each pole rose
-  next_tail: Dancer,                    // where the tail will be after the head's latest move
+  pub readonly pole_limit: PoleLimit?,
+  next_tail: Dancer,  // where the tail will be after the head's latest move
 }
   claim @beats.size > 0
   claim @beats[0].head_move is none and @beats[0].tail_move is none
@@ -132,25 +137,39 @@ proof fn within_five(dx: Int, dy: Int) {
 }
 
 // The lion stands facing east, with a square's space between its two poles.
-pub fn Dance.new() -> Dance {
+pub fn Dance.new(pole_limit: PoleLimit? = none) -> Dance {
   head = Dancer { spot: Spot { x: 2, y: 0 }, facing: :east, spine: :east }
   tail = Dancer { ..head, spot: Spot { x: 0, y: 0 } }
   var poles = Map<Spot, Size>()
   poles[tail.spot] = 0
   poles[head.spot] = 0
-  Dance { beats: [Beat { head, tail, head_move: none, tail_move: none }], poles, next_tail: tail }
+  opening = Beat { head, tail, head_move: none, tail_move: none }
+  Dance { beats: [opening], poles, pole_limit, next_tail: tail }
 }
 
 pub fn Dance.last_beat(self) -> Beat { @beats[@beats.size - 1] }
+
+// How many poles would stand once both dancers had performed the move. The tail can't skip a move,
+// so the head mustn't begin one that would leave the tail without a pole.
+fn Dance.poles_needed(self, move: Move) -> Int {
+  landings = Set.of([
+    @next_tail.spot,
+    @last_beat().head.after(move, :head).spot,
+    @next_tail.after(move, :tail).spot,
+  ])
+
+  @poles.size + landings.count(spot => not @poles.has(spot))
+}
 
 // Adds a beat on which the head performs the move, or else says why it can't and changes nothing.
 pub fn Dance.perform(edit self, move: Move) -> Refusal? {
   proved require @beats.size <= max_moves
   spec before = (old self).last_beat()
-  claim result == refusal_of(before, move)
+  spec has_run_out = result?.fault is some(:out_of_poles(_))
+  claim if has_run_out { @pole_limit is not none } else { result == refusal_of(before, move) }
 
   // Whatever `find_fault` says, the lion can do all that README.md promises, and no more.
-  claim (result is none) == is_possible(before.head, move)
+  claim (result is none or has_run_out) == is_possible(before.head, move)
   claim if result is none {
     @beats == old @beats + [@last_beat()] and @last_beat().head_move == move
   } else {
@@ -163,6 +182,10 @@ pub fn Dance.perform(edit self, move: Move) -> Refusal? {
   proof only_long_or_backward_leaps_fail(last.head, tail, move)
   if find_fault(head.spot, tail.spot, last.head.spine) is some(fault) {
     return Refusal { fault, landing: head.spot, tail: tail.spot }
+  }
+
+  if @pole_limit is some(limit) and @poles_needed(move) > limit {
+    return Refusal { fault: :out_of_poles(limit), landing: head.spot, tail: tail.spot }
   }
 
   beat = Beat { head, tail, head_move: move, tail_move: last.head_move }

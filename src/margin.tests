@@ -1,5 +1,6 @@
 import ./canvas { Box }
-import ./model { Sample, Tracks, gallery, metres_between, model }
+import ./dance { PoleLimit }
+import ./model { Sample, Tracks, gallery, metres_between, model, shortages }
 import ./moves { Move }
 import ./performance { perform }
 import ./routine { parse }
@@ -114,6 +115,7 @@ fn expect_true_note(margin: Mark, tracks: Tracks) {
     :shared_pole => "on the pole where the tail stands"
     :inside_out => "back over the tail"
     :overstretched => " {metres_between(stop.tail, stop.landing).to_fixed(1)} m apart"
+    :out_of_poles(most) => " would need more than {most} poles."
   }
 
   lines = margin.group("note").writings()
@@ -123,9 +125,9 @@ fn expect_true_note(margin: Mark, tracks: Tracks) {
   expect note.contains(reason)
 }
 
-fn expect_true_margin(moves: [Move]) {
-  margin = sheet_for(moves).group("margin")
-  tracks = model(moves)
+fn expect_true_margin(moves: [Move], poles: PoleLimit? = none) {
+  margin = sheet_for(moves, poles).group("margin")
+  tracks = model(moves, poles)
   expect_true_listing(margin, moves, tracks.stop.map(_ => tracks.danced.size))
   expect_true_score(margin, tracks.score())
   expect_true_note(margin, tracks)
@@ -137,4 +139,8 @@ test "the margin reddens the refused move, circles the true score and says why" 
 
 test "the gallery's margins redden the refused move, circle the true score and say why" {
   for moves in gallery() { expect_true_margin(moves) }
+}
+
+test "the margin reddens the move that runs out of poles, and says so" {
+  for (moves, poles) in shortages() { expect_true_margin(moves, poles) }
 }

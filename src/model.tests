@@ -1,5 +1,5 @@
 // A plain model of the dance, which shares only its types with the program, and routines to try.
-import ./dance { Fault }
+import ./dance { Fault, PoleLimit }
 import ./floor { Side, Spot }
 import ./moves { Move, Role }
 import ./routine { parse }
@@ -17,7 +17,7 @@ fn rotated(pair: Pair, side: Side) -> Pair {
 
 pub fn metres_between(a: Spot, b: Spot) -> F64 { F64(a.x - b.x).hypot(F64(a.y - b.y)) * 0.5 }
 
-pub fn model(routine: [Move]) -> Tracks {
+pub fn model(routine: [Move], poles: PoleLimit? = none) -> Tracks {
   var middle = (1, 0), facing = (1, 0), spine = (1, 0)
   var tracks = Tracks {
     danced: [],
@@ -40,12 +40,15 @@ pub fn model(routine: [Move]) -> Tracks {
 
     head = Spot { x: middle.0 + spine.0, y: middle.1 + spine.1 }
     tail = tracks.tail[tracks.tail.size - 1]
+    tail_landing = Spot { x: middle.0 - spine.0, y: middle.1 - spine.1 }
     fault: Fault? = if head == tail {
       :shared_pole
     } else if is_backward and squares > 2 {
       :inside_out
     } else if metres_between(head, tail) > 2.5 {
       :overstretched
+    } else if poles is some(most) and Set.of(tracks.poles() + [head, tail_landing]).size > most {
+      :out_of_poles(most)
     } else {
       none
     }
@@ -54,7 +57,7 @@ pub fn model(routine: [Move]) -> Tracks {
     if fault is not none { break }
     tracks.danced.push(move)
     tracks.head.push(head)
-    tracks.tail.push(Spot { x: middle.0 - spine.0, y: middle.1 - spine.1 })
+    tracks.tail.push(tail_landing)
   }
 
   tracks
@@ -143,6 +146,9 @@ pub fn Sample.moves(self) -> List<Move> {
   moves + moves_of("{ending.words}, step")
 }
 
+// Few enough that a Sample often runs out of them.
+pub type FewPoles = Int where 2 <= it <= 16
+
 const forest: [u8] = embed "../routines/forest.lion"
 const thrifty: [u8] = embed "../routines/thrifty.lion"
 const too_far: [u8] = embed "../routines/too-far.lion"
@@ -158,6 +164,25 @@ pub fn gallery() -> List<List<Move>> {
   texts.map(moves_of)
 }
 
+// Routines that run out of poles, each with the poles that it's given.
+pub fn shortages() -> List<(List<Move>, PoleLimit)> {
+  var cases: List<(Text, PoleLimit)> = [(forest.utf8_lossy(), 10), (thrifty.utf8_lossy(), 10)]
+  for opening in ["", "turn left", "turn right", "turn left, turn left"] {
+    for move in ["step", "wheel left", "wheel right"] { cases.push(("{opening} {move}", 2)) }
+  }
+
+  cases.append([
+    ("leap, leap", 3),  // only the head lacks a pole
+    ("leap 3, step", 5),  // there's a pole for one dancer, but not for both
+    ("step, turn left, turn left, step, step", 4),  // only the tail lacks a pole
+    ("leap 3", 3),
+    ("turn left, leap 4", 3),
+    ("turn right, leap 2", 2),
+  ])
+
+  cases.map(((text, poles)) => (moves_of(text), poles))
+}
+
 pub fn moves_of(text: Str) -> List<Move> {
   routine = parse(text)
   routine.play().map(((move, _)) => move)
@@ -165,8 +190,15 @@ pub fn moves_of(text: Str) -> List<Move> {
 
 pub fn text_of(moves: [Move]) -> Text { moves.map(move => move.words()).join("\n") }
 
-test "the gallery has every fault, and gaps that are leapt twice" {
+test "the gallery has every fault but a shortage of poles, and gaps that are leapt twice" {
   all = gallery().map(model)
-  expect Set.of(all.filter_map(tracks => tracks.stop?.fault)) == Set.of(Fault.all)
+  expect Set.of(all.filter_map(tracks => tracks.stop?.fault))
+    == Set.of([Fault.shared_pole, Fault.overstretched, Fault.inside_out])
   expect all.any(tracks => tracks.score().gaps < tracks.score().leaps)
+}
+
+test "each of the shortages runs out of poles" {
+  for (moves, poles) in shortages() {
+    expect model(moves, poles).stop?.fault == :out_of_poles(poles)
+  }
 }

@@ -1,6 +1,6 @@
 // Dances a routine to its end, or up to its first impossible move, unless that takes too many
 // moves.
-import ./dance { Dance, Refusal, costume_squares, is_possible, max_moves, refusal_of }
+import ./dance { Dance, PoleLimit, Refusal, costume_squares, is_possible, max_moves, refusal_of }
 import ./floor { Spot, metres_per_square, turned }
 import ./moves { Dancer, Move }
 import ./routine { Routine }
@@ -41,7 +41,7 @@ spec fn bearing_after(moves: [(Move, Int)], count: Int) -> Dancer {
   }
 }
 
-pub fn perform(take routine: Routine) -> Performance {
+pub fn perform(take routine: Routine, pole_limit: PoleLimit? = none) -> Performance {
   spec moves = (old routine).written_out()
 
   // A routine is too long exactly when its first 10,000 moves are possible and it has another.
@@ -86,7 +86,7 @@ pub fn perform(take routine: Routine) -> Performance {
       and stop.refusal.tail == result.dance.last_beat().tail.spot
   }
 
-  var dance = Dance.new(), mishap: Mishap? = none
+  var dance = Dance.new(pole_limit), mishap: Mishap? = none
   for (move, cue) in routine.play() {
     invariant dance.beats.size - 1 <= moves.size
       and _rest.remaining() == moves[dance.beats.size - 1..]
@@ -122,6 +122,7 @@ pub fn Mishap.explanation(self) -> Text {
       allowed = (F64(costume_squares) * metres_per_square).to_fixed(1)
       "would put the dancers {apart} m apart, and the costume allows {allowed} m."
     }
+    :out_of_poles(limit) => "would need more than {limit.with_commas()} poles."
   }
 
   "Beat {@beat}: {@move.words()} {reason}"

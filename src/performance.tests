@@ -1,4 +1,4 @@
-import ./model { Sample, gallery, model, text_of }
+import ./model { FewPoles, Sample, gallery, model, shortages, text_of }
 import ./routine { parse }
 
 fn score_of(text: Str) -> Score { perform(parse(text)).score }
@@ -45,9 +45,9 @@ test "the head dances the routine's moves in order, up to the refused one" (move
   expect performance.dance.beats.filter_map(beat => beat.tail_move) == danced
 }
 
-fn expect_as_modeled(moves: [Move]) {
-  performance = perform(parse(text_of(moves)))
-  tracks = model(moves)
+fn expect_as_modeled(moves: [Move], poles: PoleLimit? = none) {
+  performance = perform(parse(text_of(moves)), poles)
+  tracks = model(moves, poles)
   expect performance.score == tracks.score()
   expect performance.mishap == tracks.stop.map(stop => Mishap {
     refusal: Refusal { fault: stop.fault, landing: stop.landing, tail: stop.tail },
@@ -63,6 +63,19 @@ test "the score and the mishap match the model's" (sample: Sample) {
 
 test "the gallery's scores and mishaps match the model's" {
   for moves in gallery() { expect_as_modeled(moves) }
+}
+
+test "on few poles, the score and the mishap match the model's" (sample: Sample, poles: FewPoles) {
+  expect_as_modeled(sample.moves(), poles)
+}
+
+test "the shortages' scores and mishaps match the model's" {
+  for (moves, poles) in shortages() { expect_as_modeled(moves, poles) }
+}
+
+test "the note writes the number of poles as the score does" {
+  expect perform(parse("repeat 999 \{ leap }"), 1000).mishap?.explanation()
+    == "Beat 999: leap 2 would need more than 1,000 poles."
 }
 
 const forest: [u8] = embed "../routines/forest.lion"

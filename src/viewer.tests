@@ -2,6 +2,7 @@
 import ./attempt { attempt, outcome_of }
 import ./canvas { Box, Point, direction, point }
 import ./contest { Entry, judge }
+import ./dance { PoleLimit }
 import ./lettering { text_width }
 import ./model { text_of }
 import ./moves { Move }
@@ -17,9 +18,13 @@ pub fn Axes.at(self, p: Point) -> Point { @origin + @x * p.x + @y * p.y }
 // A path, a line of writing, or a group of marks. `tag` is its line of the SVG.
 pub data Mark { tag: Text, axes: Axes, children: List<Mark> }
 
-pub fn sheet_for(moves: [Move]) -> Mark { sheet_of(text_of(moves)) }
+pub fn sheet_for(moves: [Move], poles: PoleLimit? = none) -> Mark {
+  sheet_of(text_of(moves), poles)
+}
 
-pub fn sheet_of(routine: Str) -> Mark { read_svg(draw_sheet(perform(parse(routine)))) }
+pub fn sheet_of(routine: Str, poles: PoleLimit? = none) -> Mark {
+  read_svg(draw_sheet(perform(parse(routine), poles)))
+}
 
 // Each routine has a name and a text, and the first is the challenge.
 pub fn contest_sheet_of(routines: [(Text, Text)]) -> Mark {
