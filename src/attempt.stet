@@ -1,20 +1,20 @@
 // Dances a routine from its file's bytes, and words what goes wrong. A routine is treated the same
 // whether it's alone or in a contest.
 import ./contest { Outcome }
-import ./dance { max_moves }
+import ./dance { PoleLimit, max_moves }
 import ./performance { Performance, TooLong, perform }
 import ./routine
 
 // The routine isn't UTF-8, has a mistake or is too long, and so has no dance at all.
 pub data Rejected { message: Text }
 
-pub fn attempt(source: [u8]) -> Performance {
+pub fn attempt(source: [u8], pole_limit: PoleLimit? = none) -> Performance {
   text = source.utf8() else fail Rejected { message: "the routine isn't UTF-8 text" }
   parsed = routine.parse(text) catch e {
     fail Rejected { message: "line {e.line}, column {e.column}: {e.message}" }
   }
 
-  perform(parsed) catch TooLong(_) {
+  perform(parsed, pole_limit) catch TooLong(_) {
     limit = "a dance may have {max_moves.with_commas()} moves at most"
     fail Rejected { message: "the routine is too long: {limit}" }
   }

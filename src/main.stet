@@ -1,10 +1,11 @@
-// poles [ROUTINE] [-o SHEET.svg]
+// poles [ROUTINE] [--poles N] [-o SHEET.svg]
 // poles --against CHALLENGE ANSWER... [-o SHEET.svg]
 import cli
 import io
 import system
 import ./attempt { attempt, mishap_message, outcome_of }
 import ./contest { Entry, judge }
+import ./dance { PoleLimit }
 import ./performance { perform }
 import ./routine
 import ./sheet { draw_contest_sheet, draw_sheet }
@@ -23,12 +24,16 @@ import ./standings { escaped, standings_text }
 // In a contest, each ROUTINE is a file, and there's a drawing only with -o. None may be `-`.
 data Options {
   routines: List<cli.FileOrDash>,  // the routine to dance, or else standard input
+  poles: PoleLimit?,  // dance on N poles at most, counting the opening two, but not in a contest
   against: cli.File?,  // judge each ROUTINE as an answer to this one, and print the standings
   out: cli.FileOrDash?,  // save the drawing here, and don't print it
 }
 
 Options is cli.Cli {
-  routines as "ROUTINE", against as "--against CHALLENGE", out as "-o --out FILE"
+  routines as "ROUTINE",
+  poles as "--poles N",
+  against as "--against CHALLENGE",
+  out as "-o --out FILE"
 }
 
 const impossible_move: u8 = 1
@@ -90,9 +95,9 @@ fn write_drawing(sources: [Source], out: Path?, draw: fn() -> Text) -> u8? {
   none
 }
 
-fn dance_alone(path: Path?, out: Path?) -> u8 {
+fn dance_alone(path: Path?, pole_limit: PoleLimit?, out: Path?) -> u8 {
   source = read_source(path) catch e { return report(bad_input, "{e}") }
-  performance = attempt(source.bytes) catch e { return report(bad_input, e.message) }
+  performance = attempt(source.bytes, pole_limit) catch e { return report(bad_input, e.message) }
   if write_drawing([source], out, () => draw_sheet(performance)) is some(code) { return code }
 
   io.print_error(performance.score.summary())
@@ -157,9 +162,10 @@ fn main() -> u8 {
       return misuse("too many arguments for [ROUTINE]: expected at most 1")
     }
 
-    return dance_alone(options.routines.first()?.path(), out)
+    return dance_alone(options.routines.first()?.path(), options.poles, out)
   }
 
+  if options.poles is not none { return misuse("--poles can't be used with --against") }
   if options.routines.is_empty() { return misuse("a contest needs an answer") }
   answers = options.routines.filter_map(answer => answer.file())
   if answers.size < options.routines.size or (options.out is not none and out is none) {
