@@ -9,7 +9,7 @@ import ./score { Score }
 // matter of reading the tail's track one place behind the head's.
 type Pair = (Int, Int)
 pub data Tracks { danced: List<Move>, head: List<Spot>, tail: List<Spot>, stop: Stop? }
-pub data Stop { move: Move, fault: Fault, landing: Spot, tail: Spot }
+pub data Stop { move: Move, fault: Fault, landing: Spot, tail: Spot, tail_landing: Spot }
 
 fn rotated(pair: Pair, side: Side) -> Pair {
   if side == :left { (-pair.1, pair.0) } else { (pair.1, -pair.0) }
@@ -53,7 +53,7 @@ pub fn model(routine: [Move], poles: PoleLimit? = none) -> Tracks {
       none
     }
 
-    tracks.stop = fault.map(why => Stop { move, fault: why, landing: head, tail })
+    tracks.stop = fault.map(why => Stop { move, fault: why, landing: head, tail, tail_landing })
     if fault is not none { break }
     tracks.danced.push(move)
     tracks.head.push(head)
@@ -80,6 +80,14 @@ pub fn Tracks.hop(self, role: Role, beat: Int) -> Hop {
   done = if role is :head { beat } else { beat - 1 }
   from = track[(done - 1).clamp(0, @danced.size)]
   Hop { role, move: @danced.get(done - 1), from, to: track[done.clamp(0, @danced.size)] }
+}
+
+// The hop that's drawn in red. If the poles ran out, it's the first that has none to land on.
+pub fn Tracks.refused_hop(self, stop: Stop) -> Hop {
+  head = Hop { role: :head, move: stop.move, from: @head[@danced.size], to: stop.landing }
+  tail = Hop { role: :tail, move: stop.move, from: stop.tail, to: stop.tail_landing }
+  if stop.fault is not :out_of_poles(_) { return head }
+  [head, tail].first_where(hop => not @poles().has(hop.to)) else panic("no pole is lacking")
 }
 
 // Every hop from one pole to another.
@@ -175,6 +183,7 @@ pub fn shortages() -> List<(List<Move>, PoleLimit)> {
     ("leap, leap", 3),  // only the head lacks a pole
     ("leap 3, step", 5),  // there's a pole for one dancer, but not for both
     ("step, turn left, turn left, step, step", 4),  // only the tail lacks a pole
+    ("leap, wheel left, wheel left, leap, wheel left", 5),
     ("leap 3", 3),
     ("turn left, leap 4", 3),
     ("turn right, leap 2", 2),

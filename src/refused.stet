@@ -1,14 +1,21 @@
 // The impossible move, drawn in red as far as the spot where no pole rose.
 import ./canvas { Box, Canvas, Pen, Point, curve, point, polyline, red_pen }
-import ./dance { Dance }
+import ./dance { Beat, Dance }
 import ./flights { Camera, Flight }
 import ./performance { Mishap }
 
 const longest_drawn_leap = 6
 
-// A wildly long leap is drawn shorter, so that it doesn't shrink the rest of the page.
 pub fn refused_flight(dance: Dance, mishap: Mishap) -> Flight {
-  head = dance.last_beat().head
+  Beat { head, tail, .. } = dance.last_beat()
+
+  // If the head has a pole to land on, it's the tail that lacks one.
+  if mishap.refusal.fault is :out_of_poles(_) and dance.poles.has(mishap.refusal.landing) {
+    landing = tail.after(mishap.move, :tail).spot
+    return Flight { role: :tail, move: mishap.move, from: tail.spot, to: landing }
+  }
+
+  // A wildly long leap is drawn shorter, so that it doesn't shrink the rest of the page.
   is_too_long = mishap.move is :leap(squares) and squares > longest_drawn_leap
   to = if is_too_long {
     head.spot.toward(head.facing, longest_drawn_leap)

@@ -133,11 +133,11 @@ pub fn crossed_spot(from: Spot, landing: Spot) -> Spot {
   }
 }
 
-// A red arc leaves the head's pole, and ends at a red cross.
-pub fn View.shows_refusal(self, refused: Mark, from: Spot, landing: Spot) -> Bool {
+// A red arc leaves the dancer's pole, and ends at a red cross.
+pub fn View.shows_refusal(self, refused: Mark, hop: Hop) -> Bool {
   [arc, one_arm, other_arm] = refused.paths() else return false
-  cross = @top_of(crossed_spot(from, landing))
+  cross = @top_of(crossed_spot(hop.from, hop.to))
   refused.paths().all(is_red)
-    and is_near(arc.start(), @top_of(from))
+    and is_near(arc.start(), @top_of(hop.from))
     and [arc.end(), one_arm.center(), other_arm.center()].all(place => is_near(place, cross))
 }

@@ -1,5 +1,6 @@
 import ./canvas { Point }
-import ./model { Sample, gallery, moves_of, text_of }
+import ./dance { PoleLimit }
+import ./model { FewPoles, Sample, gallery, moves_of, shortages, text_of }
 import ./performance { perform }
 import ./routine { parse }
 import ./scene { role_of }
@@ -114,7 +115,9 @@ fn expect_own_room(enlargement: Mark, stage: Mark, others: [Box]) {
   expect not stage.children.any(mark => Box.around(reach_of(mark)).overlaps(room))
 }
 
-fn expect_tidy(routine: Str) { expect_tidy_page(viewer.sheet_of(routine), 1220) }
+fn expect_tidy(routine: Str, poles: PoleLimit? = none) {
+  expect_tidy_page(viewer.sheet_of(routine, poles), 1220)
+}
 
 fn expect_tidy_page(sheet: Mark, height: F64) {
   expect sheet.get("height") == "{height}"
@@ -147,6 +150,15 @@ test "all that's drawn is on the page, and no part runs into another" (sample: S
 
 test "all of the gallery's drawings are on the page, and no part runs into another" {
   for moves in gallery() { expect_tidy(text_of(moves)) }
+}
+
+test "a sheet is tidy on any number of poles" (sample: Sample, poles: FewPoles) {
+  expect_tidy(text_of(sample.moves()), poles)
+}
+
+test "a sheet is tidy whichever move runs out of poles" {
+  for (moves, poles) in shortages() { expect_tidy(text_of(moves), poles) }
+  for opening in ["", "turn left"] { expect_tidy("{opening} repeat 600 \{ leap 3 }", 1000) }
 }
 
 test "long dances, long lines and huge numbers stay on the page" {

@@ -1,4 +1,5 @@
-import ./model { Sample, gallery, model }
+import ./dance { PoleLimit }
+import ./model { FewPoles, Sample, gallery, model, shortages }
 import ./moves { Move }
 import ./scene { arcs_in, narrow, plates_in, views_fitting }
 import ./viewer { Mark, is_near, sheet_for, sheet_of }
@@ -9,9 +10,9 @@ const oblique: List<(Point, Point)> = [
   (point(1, 0), point(-0.58, -0.36)),
 ]
 
-fn expect_true_stage(moves: [Move]) {
-  stage = sheet_for(moves).group("stage")
-  tracks = model(moves)
+fn expect_true_stage(moves: [Move], poles: PoleLimit? = none) {
+  stage = sheet_for(moves, poles).group("stage")
+  tracks = model(moves, poles)
   var views = views_fitting(plates_in(stage), tracks.poles(), oblique)
   expect not views.is_empty()
   expect_upright_poles(stage)
@@ -50,11 +51,10 @@ fn expect_true_stage(moves: [Move]) {
     return
   }
 
-  head = tracks.hop(:head, tracks.last_beat()).to
   narrow(
     edit views,
     "the cross",
-    view => view.shows_refusal(stage.group("refused"), head, stop.landing),
+    view => view.shows_refusal(stage.group("refused"), tracks.refused_hop(stop)),
   )
 }
 
@@ -79,6 +79,17 @@ test "the stage's marks are where the dance put them" (sample: Sample) {
 
 test "the gallery's stages have their marks where the dance put them" {
   for moves in gallery() { expect_true_stage(moves) }
+}
+
+test "on few poles, the stage's marks are where the dance put them" (
+  sample: Sample,
+  poles: FewPoles,
+) {
+  expect_true_stage(sample.moves(), poles)
+}
+
+test "when the poles run out, the cross is where one is lacking" {
+  for (moves, poles) in shortages() { expect_true_stage(moves, poles) }
 }
 
 test "each gap that the head leaps is measured once, if there's room" {

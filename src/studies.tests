@@ -1,5 +1,6 @@
+import ./dance { PoleLimit }
 import ./floor { Spot }
-import ./model { Hop, Sample, Stop, Tracks, gallery, metres_between, model }
+import ./model { FewPoles, Hop, Sample, Stop, Tracks, gallery, metres_between, model, shortages }
 import ./moves { Move }
 import ./performance { perform }
 import ./routine { parse }
@@ -93,7 +94,7 @@ fn expect_true_stop(study: Mark, tracks: Tracks, stop: Stop) {
   narrow(
     edit views,
     "the cross",
-    view => view.shows_refusal(study.group("refused"), head.to, stop.landing),
+    view => view.shows_refusal(study.group("refused"), tracks.refused_hop(stop)),
   )
   if stop.fault is :overstretched {
     stretch = study.group("measurement")
@@ -108,9 +109,9 @@ fn expect_true_stop(study: Mark, tracks: Tracks, stop: Stop) {
   }
 }
 
-fn expect_true_studies(moves: [Move]) {
-  var studies = sheet_for(moves).group("studies").groups("study")
-  tracks = model(moves)
+fn expect_true_studies(moves: [Move], poles: PoleLimit? = none) {
+  var studies = sheet_for(moves, poles).group("studies").groups("study")
+  tracks = model(moves, poles)
   expect 1 <= studies.size <= 3
   if tracks.stop is some(stop) {
     expect_true_stop(studies.remove(studies.size - 1), tracks, stop)
@@ -125,4 +126,12 @@ test "each study shows the beat that its caption names" (sample: Sample) {
 
 test "each of the gallery's studies shows the beat that its caption names" {
   for moves in gallery() { expect_true_studies(moves) }
+}
+
+test "on few poles, each study shows the beat that it names" (sample: Sample, poles: FewPoles) {
+  expect_true_studies(sample.moves(), poles)
+}
+
+test "when the poles run out, the last study crosses out the one that's lacking" {
+  for (moves, poles) in shortages() { expect_true_studies(moves, poles) }
 }
