@@ -27,7 +27,7 @@ pub type Dance {
   pub readonly beats: List<Beat>,       // beat 0 is the opening pose
   pub readonly poles: Map<Spot, Size>,  // the beat on which each pole rose
   pub readonly pole_limit: PoleLimit?,
-  next_tail: Dancer,  // where the tail will be after the head's latest move
+  pub readonly next_tail: Dancer,  // where the tail will be after the head's latest move
 }
   claim @beats.size > 0
   claim @beats[0].head_move is none and @beats[0].tail_move is none
@@ -47,6 +47,10 @@ pub type Dance {
     at < @beats.size and (@beats[at].head.spot == spot or @beats[at].tail.spot == spot)
   }
 
+  // No more poles stand than the dance has, and that will still be so once the tail has caught up.
+  claim if @pole_limit is some(limit) { @poles.size <= limit }
+  claim fits(count_with(@poles, @next_tail.spot), @pole_limit)
+
   // No pole holds both dancers, and they're never more than five squares (2.5 m) apart.
   claim every beat in @beats { beat.head.spot != beat.tail.spot }
   claim every beat in @beats { distance_squared(beat.head.spot, beat.tail.spot) <= 25 }
@@ -57,6 +61,27 @@ pub type Dance {
 
   // Once the tail has caught up, the lion is straight again. So the dance can always end safely.
   claim is_straight(@beats[@beats.size - 1].head, @next_tail)
+
+pub spec fn fits(poles: Int, pole_limit: PoleLimit?) -> Bool {
+  if pole_limit is some(limit) { poles <= limit } else { true }
+}
+
+// A pole stands here, or will when the tail has caught up.
+pub spec fn Dance.is_reserved(self, spot: Spot) -> Bool {
+  @poles.has(spot) or spot == @next_tail.spot
+}
+
+pub spec fn Dance.poles_reserved(self) -> Int { count_with(@poles, @next_tail.spot) }
+
+spec fn count_with(poles: Map<Spot, Size>, spot: Spot) -> Int {
+  if poles.has(spot) { poles.size } else { poles.size + 1 }
+}
+
+pub spec fn Dance.poles_reserved_with(self, head: Spot, tail: Spot) -> Int {
+  for_head = if @is_reserved(head) { 0 } else { 1 }
+  for_tail = if @is_reserved(tail) { 0 } else { 1 }
+  @poles_reserved() + for_head + for_tail
+}
 
 spec fn has_risen(poles: Map<Spot, Size>, spot: Spot, beat: Int) -> Bool {
   poles.get(spot) is some(rose) and rose <= beat
@@ -100,7 +125,7 @@ fn find_fault(head: Spot, tail: Spot, spine: Heading) -> Fault? {
   if length_squared > costume_squares * costume_squares { :overstretched } else { none }
 }
 
-// What stops the head from performing the move on the beat after `before`.
+// What stops the head from performing the move on the beat after `before`, given poles enough.
 pub spec fn refusal_of(before: Beat, move: Move) -> Refusal? {
   landing = before.head.after(move, :head).spot
   tail = moved(before.tail, before.head_move, :tail).spot
@@ -108,7 +133,8 @@ pub spec fn refusal_of(before: Beat, move: Move) -> Refusal? {
   Refusal { fault, landing, tail }
 }
 
-// Only a leap can be impossible. The longest is 3 ahead or 4 sideways, and there's none backward.
+// Given poles enough, only a leap can be impossible. The longest is 3 ahead or 4 sideways, and
+// there's none backward.
 pub spec fn is_possible(head: Dancer, move: Move) -> Bool {
   :leap(squares) = move else return true
   is_sideways =
@@ -152,6 +178,11 @@ pub fn Dance.last_beat(self) -> Beat { @beats[@beats.size - 1] }
 // How many poles would stand once both dancers had performed the move. The tail can't skip a move,
 // so the head mustn't begin one that would leave the tail without a pole.
 fn Dance.poles_needed(self, move: Move) -> Int {
+  claim result == @poles_reserved_with(
+    @last_beat().head.after(move, :head).spot,
+    @next_tail.after(move, :tail).spot,
+  )
+
   landings = Set.of([
     @next_tail.spot,
     @last_beat().head.after(move, :head).spot,
@@ -166,7 +197,25 @@ pub fn Dance.perform(edit self, move: Move) -> Refusal? {
   proved require @beats.size <= max_moves
   spec before = (old self).last_beat()
   spec has_run_out = result?.fault is some(:out_of_poles(_))
-  claim if has_run_out { @pole_limit is not none } else { result == refusal_of(before, move) }
+  spec landing = before.head.after(move, :head).spot
+  spec needed = (old self).poles_reserved_with(landing, (old @next_tail).after(move, :tail).spot)
+  claim @pole_limit == old @pole_limit
+  claim if not has_run_out { result == refusal_of(before, move) }
+
+  // The poles run out exactly when the move needs too many, and nothing else is wrong with it.
+  claim has_run_out == (is_possible(before.head, move) and not fits(needed, @pole_limit))
+  claim if result is some(refusal) and refusal.fault is :out_of_poles(limit) {
+    @pole_limit == limit and refusal.landing == landing and refusal.tail == @next_tail.spot
+  }
+
+  claim if result is none {
+    @poles_reserved() == needed and every spot: Spot {
+      @is_reserved(spot)
+        == ((old self).is_reserved(spot)
+          or spot == @last_beat().head.spot
+          or spot == @next_tail.spot)
+    }
+  }
 
   // Whatever `find_fault` says, the lion can do all that README.md promises, and no more.
   claim (result is none or has_run_out) == is_possible(before.head, move)
@@ -196,7 +245,8 @@ pub fn Dance.perform(edit self, move: Move) -> Refusal? {
 
 // The head holds still for a beat, if the tail has a move left to perform.
 pub fn Dance.finish(edit self) {
-  claim @last_beat().head_move is none
+  claim @last_beat().head_move is none and @last_beat().tail == old @next_tail
+  claim @pole_limit == old @pole_limit and @poles.size == (old self).poles_reserved()
   claim @beats
     == if (old self).last_beat().head_move is none {
       old @beats

@@ -43,7 +43,7 @@ pub fn Dancer.after(self, move: Move, role: Role) -> Dancer {
   }
 }
 
-spec fn squares_ahead(move: Move) -> Int {
+pub spec fn squares_ahead(move: Move) -> Int {
   match move {
     :step => 1
     :leap(squares) => squares

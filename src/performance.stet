@@ -1,8 +1,11 @@
 // Dances a routine to its end, or up to its first impossible move, unless that takes too many
 // moves.
 import ./dance { Dance, PoleLimit, Refusal, costume_squares, is_possible, max_moves, refusal_of }
-import ./floor { Spot, metres_per_square, turned }
-import ./moves { Dancer, Move }
+import ./floor { Spot, metres_per_square }
+import ./moves { Move }
+import ./rehearsal {
+  bearing_after, can_dance, is_as_rehearsed, next_move_is_as_rehearsed, poles_for,
+}
 import ./routine { Routine }
 import ./score { Score, is_score_of, tally }
 
@@ -20,34 +23,12 @@ pub type Performance {
 // The routine has another move after the most that a dance may have.
 pub data TooLong {}
 
-// How the head would be turned after the first `count` moves. Its place doesn't affect what's
-// possible, and so is left out.
-spec fn bearing_after(moves: [(Move, Int)], count: Int) -> Dancer {
-  decreases count
-
-  if not 0 < count <= moves.size {
-    return Dancer { spot: Spot { x: 0, y: 0 }, facing: :east, spine: :east }
-  }
-
-  before = bearing_after(moves, count - 1)
-  match moves[count - 1].0 {
-    :turn(side) => Dancer { ..before, facing: turned(before.facing, side) }
-    :wheel(side) => Dancer {
-      ..before,
-      facing: turned(before.facing, side),
-      spine: turned(before.spine, side),
-    }
-    :step | :leap(_) | :rear => before
-  }
-}
-
 pub fn perform(take routine: Routine, pole_limit: PoleLimit? = none) -> Performance {
   spec moves = (old routine).written_out()
 
   // A routine is too long exactly when its first 10,000 moves are possible and it has another.
   claim fails
-    == (moves.size > 10_000
-      and every at in 0..10_000 { is_possible(bearing_after(moves, at), moves[at].0) })
+    == (moves.size > 10_000 and every at in 0..10_000 { can_dance(moves, at, pole_limit) })
 
   spec beats = result.dance.beats
   spec danced = if result.mishap is some(stop) { stop.beat - 1 } else { moves.size }
@@ -67,17 +48,34 @@ pub fn perform(take routine: Routine, pole_limit: PoleLimit? = none) -> Performa
   // The tail is never left a move behind.
   claim if succeeds { result.dance.last_beat().head_move is none }
 
+  // No more poles stand than were given, and they're just those that the danced moves need.
+  claim if succeeds and pole_limit is some(limit) { result.dance.poles.size <= limit }
+  claim if succeeds { result.dance.poles.size == poles_for(moves, danced) }
+
   // There's a mishap exactly when a move is impossible, and it names the first such move.
   claim if succeeds {
-    every at in 0..danced { is_possible(beats[at].head, moves[at].0) }
+    every at in 0..danced {
+      is_possible(beats[at].head, moves[at].0) and can_dance(moves, at, pole_limit)
+    }
   }
 
   claim if succeeds and result.mishap is some(stop) {
     danced < moves.size
       and stop.move == moves[danced].0
       and stop.cue == moves[danced].1
-      and not is_possible(beats[danced].head, stop.move)
-      and refusal_of(beats[danced], stop.move) == stop.refusal
+      and not can_dance(moves, danced, pole_limit)
+  }
+
+  // The poles are blamed only if nothing else is wrong with the move.
+  claim if succeeds and result.mishap is some(stop) {
+    if stop.refusal.fault is :out_of_poles(limit) {
+      pole_limit == limit
+        and poles_for(moves, danced + 1) > limit
+        and is_possible(bearing_after(moves, danced), stop.move)
+    } else {
+      not is_possible(beats[danced].head, stop.move)
+        and refusal_of(beats[danced], stop.move) == stop.refusal
+    }
   }
 
   // The sheet draws a refused move from the last pose, so that has to agree with the note.
@@ -93,14 +91,14 @@ pub fn perform(take routine: Routine, pole_limit: PoleLimit? = none) -> Performa
     invariant every at in 0..dance.beats.size - 1 {
       dance.beats[at + 1].head_move == moves[at].0
         and is_possible(dance.beats[at].head, moves[at].0)
-        and is_possible(bearing_after(moves, at), moves[at].0)
+        and can_dance(moves, at, pole_limit)
     }
 
-    invariant dance.last_beat().head.facing == bearing_after(moves, dance.beats.size - 1).facing
-    invariant dance.last_beat().head.spine == bearing_after(moves, dance.beats.size - 1).spine
+    invariant dance.pole_limit == pole_limit and is_as_rehearsed(dance, moves)
 
     // Beat 0 is the opening pose, so this move's number is the count of the beats so far.
     if dance.beats.size > max_moves { fail TooLong {} }
+    proof next_move_is_as_rehearsed(dance, moves, move)
     if dance.perform(move) is some(refusal) {
       mishap = Mishap { refusal, move, beat: dance.beats.size, cue }
       break
