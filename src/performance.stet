@@ -36,6 +36,8 @@ pub fn perform(take routine: Routine, pole_limit: PoleLimit? = none) -> Performa
     result.routine == old routine and is_score_of(result.score, result.dance)
   }
 
+  claim if succeeds { beats[0] == Dance.new().beats[0] }
+
   // The head dances the routine's moves in order, and then the tail needs one beat more.
   claim if succeeds {
     0 <= danced <= moves.size and beats.size == if danced == 0 { 1 } else { danced + 2 }
@@ -94,6 +96,7 @@ pub fn perform(take routine: Routine, pole_limit: PoleLimit? = none) -> Performa
         and can_dance(moves, at, pole_limit)
     }
 
+    invariant dance.beats[0] == Dance.new().beats[0]
     invariant dance.pole_limit == pole_limit and is_as_rehearsed(dance, moves)
 
     // Beat 0 is the opening pose, so this move's number is the count of the beats so far.
