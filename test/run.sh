@@ -111,6 +111,14 @@ expect_exit 0 "$PROGRAM" in
 expect_text err 'on 20,002 poles'
 [ "$(wc -c < out)" -lt 10000000 ]
 
+# It's the same on just enough poles. On one fewer, its last leap is refused.
+mv out unlimited.svg
+expect_exit 0 "$PROGRAM" in --poles 20002
+cmp out unlimited.svg
+expect_exit 1 "$PROGRAM" in --poles 20001
+expect_text err 'on 20,000 poles'
+expect_text err 'line 1: Beat 10000: leap 3 would need more than 20,001 poles.'
+
 # One that covers an area has far more to draw, and stays under 50 MB.
 cat > in <<'END'
 repeat 50 {
