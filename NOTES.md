@@ -8,12 +8,12 @@ None.
 2. No pole holds both dancers at once.
 3. The dancers are never farther apart than the costume allows.
 4. The tail performs each move one beat after the head, and never skips one.
-5. Within the limit, a move is refused only if it's impossible. The dance ends there, and the margin
-   says why.
+5. Within the limit on moves, a move is refused only if it's impossible. The dance ends there, and the
+   margin says why.
 6. The score counts each leap once and each pole once, however often the pole is used.
 7. No routine makes the lion dance more than 10,000 moves, and none is refused as too long unless it
    would.
-8. The limit changes nothing for a routine that's within it.
+8. The limit on moves changes nothing for a routine that's within it.
 9. A routine that's refused as too long writes nothing but its message. As an answer in a contest,
    that message is its line of the standings.
 10. A contest's winners are exactly the placed answers with the fewest poles, if that's fewer than
@@ -33,7 +33,7 @@ None.
   on the head's beat, even if only the tail would lack one. So a dance can stop with one pole unused.
 - The red cross for such a move is where no pole stands: at the head's landing, or at the tail's if the
   head's has a pole.
-- If `--poles` is given twice, the last one counts.
+- If `--poles` is given twice, only the last one is read.
 - The costume's stretch is measured across the floor, from pole to pole. All poles are equally tall.
 - A leap is from 2 to 4,294,967,295 squares, and a repeat needs a count of at least 1 and something
   to repeat. Anything else is a mistake in the text, and gives no drawing.

@@ -7,6 +7,7 @@ rises wherever a dancer lands, and the best routines need the fewest.
     tmp/main routines/forest.lion -o tmp/forest.svg     # 8 leaps on 24 poles
     tmp/main routines/thrifty.lion -o tmp/thrifty.svg   # the same daring on 11
     tmp/main routines/too-far.lion -o tmp/too-far.svg   # stops at an impossible leap
+    tmp/main routines/forest.lion --poles 10 -o tmp/ten.svg   # stops when 10 poles run out
     echo 'rear, repeat 3 { leap }' | tmp/main > tmp/mine.svg
 
 The score goes to standard error. The exit code is 1 after an impossible move, which still gives a
@@ -45,6 +46,22 @@ A move is impossible if it would:
 The margin circles leaps over poles. To beat a friend, match their leaps, their number of different
 gaps and their total length, on fewer poles.
 
+## The poles that you have
+
+`--poles N` gives the dance N poles at most, counting the opening two. A move is then also impossible
+if it would need more, and it ends the drawing as any impossible move does:
+
+    3 leaps over 3 different gaps, 4.5 m in all, on 10 poles
+    poles: line 4: Beat 6: wheel left would need more than 10 poles.
+
+Turning, rearing and landing on a standing pole are free. The tail can't skip a move, so a move needs
+the poles for both dancers, and one that needs two is refused when there's only one left. If a move is
+also impossible in another way, that's the reason given. A routine that fits on N poles gives the same
+sheet, score and exit code as it does without the option.
+
+N is a whole number from 2 to 4,294,967,295, typed without commas. Anything else exits with 2 and
+writes only a message, and so does `--poles` with `--against`.
+
 ## A contest
 
     tmp/main --against routines/forest.lion routines/thrifty.lion routines/too-far.lion -o tmp/won.svg
@@ -78,7 +95,7 @@ The exit code is 0 whoever wins. The first of these stops a contest, with no sta
 A routine can still come through a pipe that has a name, such as `/dev/stdin`. `-o` then refuses any
 file that isn't blank and either reads as a routine or has just the bytes that were piped.
 
-## The limit
+## The limit on moves
 
 A dance may have 10,000 moves at most. They're the head's moves, with repeats written out, so turns
 and rears count and the tail's last beat doesn't. If the first 10,000 are all possible and there's
@@ -107,8 +124,13 @@ seconds.
 - Each move takes a dancer where the table above says.
 - Every landing has a pole, and every pole has had a landing.
 - At the end of every beat, the dancers are on different poles, at most 2.5 m apart.
-- Within the limit, a move is refused exactly when it's impossible in one of those three ways. That's
-  only ever a leap: of more than 3 ahead, of more than 4 sideways, or of any length backward.
+- Within the limit on moves, a move is refused exactly when it's impossible in one of those three ways,
+  or when the routine up to and including it needs more poles than were given. The three ways only ever
+  stop a leap: of more than 3 ahead, of more than 4 sideways, or of any length backward. The poles are
+  blamed only if none of the three applies.
+- Given N poles, no more than N ever stand.
+- A routine that scores N poles or fewer has the same beats, score and impossible move, if any, when
+  it's given N. That its sheet and its exit code are the same too is only tested.
 - No dance has more than 10,000 moves. A routine is refused as too long exactly when its first 10,000
   moves are possible and it has another.
 - Any other routine's dance stops at its first impossible move, or else runs to the routine's end. The
@@ -139,9 +161,10 @@ tested.
 The proofs stop before any text is read or written, and before anything is drawn. They're about runs
 that finish, so they don't rule out a crash or running out of memory.
 
-**Only tested:** reading a routine's text, turning squares into metres, the wording of the score and
-the notes, the exit codes, and the whole drawing. The tests read the SVG back, and compare it with a
-separate model of the dance, on about 50 fixed routines and on generated ones. They check that:
+**Only tested:** reading a routine's text, reading `--poles` and handing it to the dance, turning
+squares into metres, the wording of the score and the notes, the exit codes, and the whole drawing. The
+tests read the SVG back, and compare it with a separate model of the dance, on about 70 fixed routines
+and on generated ones. They check that:
 - on the stage, in its enlargement and in the close-ups, each pole, arc, dancer, measurement and red
   cross is where the dance put it, to within a pixel, and each label is true.
 - the plan has each pole's landings, gold on just those with two or more, and the opening poles marked.
