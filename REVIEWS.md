@@ -1,0 +1,63 @@
+# Reviews
+
+## 2027-01-07, at 8b570c7
+
+Three bugs, all small or rare. I found no wrong score, wrong standing or panic.
+
+### Bugs, worst first
+
+1. **`-o` saves over a long routine that's given as a here-string.** In bash 5.2:
+
+       yes 'leap 3  # a bold one' | head -n 3200 > r      # 67,200 bytes
+       tmp/main -o r <<< "$(cat r)"
+
+   It should exit with 2 and keep `r`. NOTES.md says that `-o` never saves the drawing over the routine,
+   and this is neither of the two exceptions in README.md. The program replaced `r` with the drawing,
+   and exited with 0. With 3,000 lines, the same command is refused.
+
+2. **The stage can leave out the longest leap, and ink lesser beats.**
+
+       echo 'repeat 8 { leap 2 } turn right, leap 3' | tmp/main -o sheet.svg
+
+   The stage should have a lion at beat 10, the only `leap 3`. NOTES.md says that its lions are at the
+   boldest beats, and that longer leaps are bolder. The program inked beats 2 and 7, both a `leap 2`,
+   and beat 10 got only a close-up. Likewise `leap 3, leap 3, turn left, leap 4` inks just a `leap 3`,
+   and `rear, turn right, leap 3` just the rear. In about 6% of 10,000 short random dances, neither
+   dancer of any lion on the stage was making the boldest move. If the owner likes these pictures, then
+   it's the rule that's wrong.
+
+3. **A repeat's count above 9,223,372,036,854,775,807 is called missing.**
+
+       echo 'repeat 10000000000000000000 { leap, turn left }' | tmp/main
+
+   It should stop at beat 5, with a drawing and exit code 1, as it does with a count of
+   9000000000000000000. README.md says that an impossible move ends the dance as usual "however large
+   the counts are", and NOTES.md asks only for a count of at least 1. The program said "`repeat` needs
+   a count", drew nothing and exited with 2.
+
+### For the owner to decide
+
+These look deliberate, but each damaged a routine when I tried it, and exited with 0.
+- `tmp/main r > r` replaces the routine with the drawing of an empty one, and `tmp/main r >> r` adds
+  the drawing to its end. README.md names both.
+- `sed s/lep/leap/ r | tmp/main -o r` replaces a routine that has a mistake, as README.md says. So does
+  a contest, if that answer is altered in a pipe.
+- `-o` replaces a routine that the run doesn't read. So if the sheet's name is forgotten, as in
+  `tmp/main --against c.lion -o ann.lion bo.lion`, Ann's answer is lost and Bo wins alone. Should `-o`
+  always refuse a file that reads as a routine, as it does after a pipe?
+
+### What else I tried
+
+- The 24 given cases pass.
+- About 4,000 random routines agreed with my own model in score, message and exit code: without
+  `--poles`, on just enough poles, on one fewer and on a random number. On just enough, the sheet was
+  the same, byte for byte.
+- 1,500 random contests, with ties and fallen answers, agreed with the model in places, order and winners.
+- On their sheets, and on those of 5,000 dances of up to thousands of moves, no writing overlapped or
+  left the page. I looked at seven sheets in Chromium, with the key's margin and `ann (1).lion`.
+- Odd values of `--poles`, its two limits, and running out on the 10,000th and 10,001st moves.
+- Odd text: line ends, byte order marks, control characters, routines cut short, and the program's own
+  SVG. File names with markup, bytes that aren't UTF-8, or 250 letters all gave well-formed sheets.
+- `-o` through links, `..` and open descriptors, a write that fails halfway, and closed or full streams.
+- The longest dances, 1,000 of them in a contest, and repeats nested 100,000 deep cost about what
+  README.md says. An 18 MB routine took 0.6 s and 290 MB.
