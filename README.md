@@ -121,24 +121,23 @@ seconds.
 - The head starts two squares in front of the tail, and both face ahead.
 - The head dances the routine's moves in order, as if each repeat were written out. The tail performs
   each of them on the next beat, including the last.
-- Each move takes a dancer where the table above says.
+- Each move takes a dancer where the table of words says.
 - Every landing has a pole, and every pole has had a landing.
 - At the end of every beat, the dancers are on different poles, at most 2.5 m apart.
-- Within the limit on moves, a move is refused exactly when it's impossible in one of those three ways,
-  or when the routine up to and including it needs more poles than were given. The three ways only ever
-  stop a leap: of more than 3 ahead, of more than 4 sideways, or of any length backward. The poles are
-  blamed only if none of the three applies.
+- With poles enough, the only impossible moves are a leap of more than 3 ahead, a leap of more than 4
+  sideways, and any leap backward.
+- With N poles, a move is also impossible exactly when the routine, up to and including that move,
+  needs more than N. The poles are blamed only if nothing else is wrong with the move.
 - Given N poles, no more than N ever stand.
 - A routine that scores N poles or fewer has the same beats, score and impossible move, if any, when
   it's given N. That its sheet and its exit code are the same too is only tested.
 - No dance has more than 10,000 moves. A routine is refused as too long exactly when its first 10,000
   moves are possible and it has another.
-- Any other routine's dance stops at its first impossible move, or else runs to the routine's end. The
-  refused move changes nothing. Its beat, its place in the routine, its fault, where the head would
-  have landed and where the tail stood are all recorded truly.
-- The score is that dance's: one leap for each of the head's, one gap for each pair of poles that it
-  leapt between in either direction, the leaps' total length in squares, and one pole for each that
-  rose.
+- Any other routine's dance stops at its first impossible move, or else runs to the routine's end.
+- The refused move changes nothing. The dance records truly which word it was, its beat, why it's
+  impossible, where the head would have landed and where the tail stood.
+- The score truly counts the head's leaps, their total length in squares, their different gaps and the
+  poles. A gap is a pair of poles that the head leapt between, in either direction.
 
 **Proved of a contest,** from each routine's score, or the fact that it stopped, to the standings:
 - Each routine is listed once. It's placed exactly when it finished with the challenge's leaps, gaps
@@ -149,22 +148,26 @@ seconds.
   challenge's.
 - The answers' order changes nobody's place, and not who wins.
 
-That each routine is entered with the score or the message that it gives alone, the order within a
-tie and among those that are out, and the printed lines, are only tested.
+The rest of a contest is only tested: that each routine gets the score or the message that it gives
+alone, the order within a tie and among those that are out, and the printed lines.
 
-It's also proved that a longer leap ranks as bolder, with a rear between a leap of 2 and one of 3, that
-a routine that's too long has no drawing saved or printed when it's danced alone, and that nothing is
-saved until the check against overwriting has passed. That check itself, in a contest too, the choice
-of which beats to ink or enlarge, and that a routine that's too long writes just its message, are only
-tested.
+**Partly proved:**
+- `-o` doesn't overwrite a routine. It's proved only that a check runs, and passes, before anything is
+  saved. That the check recognises the routines' files is only tested, and it misses some, as the top
+  of this page and REVIEWS.md say.
+- A lone routine that's too long writes only its message. It's proved that it gets no drawing, and the
+  rest is only tested.
+- The lion is inked at its boldest beats. It's proved only that a longer leap ranks as bolder, with a
+  rear between a leap of 2 and one of 3. Choosing the beats to ink or enlarge is only tested. The stage
+  also weighs the tail's move and the angle of view, so it can leave out the longest leap.
 
-The proofs stop before any text is read or written, and before anything is drawn. They're about runs
-that finish, so they don't rule out a crash or running out of memory.
+No proof covers reading text, writing it or drawing. The proofs are about runs that finish, so they
+don't rule out a crash or running out of memory.
 
 **Only tested:** reading a routine's text, reading `--poles` and handing it to the dance, turning
-squares into metres, the wording of the score and the notes, the exit codes, and the whole drawing. The
-tests read the SVG back, and compare it with a separate model of the dance, on about 70 fixed routines
-and on generated ones. They check that:
+squares into metres, the wording of the score and the notes, the line numbers in messages, the exit
+codes, and the whole drawing. The tests read the SVG back, and compare it with a separate model of the
+dance, on about 70 fixed routines and on generated ones. They check that:
 - on the stage, in its enlargement and in the close-ups, each pole, arc, dancer, measurement and red
   cross is where the dance put it, to within a pixel, and each label is true.
 - the plan has each pole's landings, gold on just those with two or more, and the opening poles marked.
