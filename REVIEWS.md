@@ -1,5 +1,60 @@
 # Reviews
 
+## 2027-01-07, second review, at b7096e2
+
+I looked mostly at the sheet as it appears in a browser. Two small bugs, both in the drawing. The code
+hasn't changed since the first review, below, so its three bugs are still open.
+
+### Bugs, worst first
+
+1. **Lions cover the stage's measurements, and can make a beat's label unreadable.**
+
+       echo 'repeat 2 { repeat 5 { leap 3 } wheel right }' | tmp/main -o sheet.svg
+
+   Each figure should be readable or left out, since NOTES.md says that "a figure that has no room is
+   left out". The lion of beat 12 is painted over two of the far row's `1.5 m`, and of one only the `m`
+   shows. What's left can also be false:
+
+       echo 'leap, leap, leap 3, leap, step, wheel right, rear, leap 3, leap, leap, step, leap, step,
+         wheel right, step, turn left, turn left, rear, wheel left, wheel left' | tmp/main -o sheet.svg
+
+   Here a gap of 1.0 m reads `0 m`. The label `beat 18` is also written on the other lion's leg, where
+   it can't be read, though NOTES.md gives each lion "room for a lion and its label". In 20 of 900
+   random dances, at least half of some figure or label was under or on a lion.
+
+2. **The enlargement can measure only the lesser leaps.**
+
+       echo 'wheel right, repeat 60 { leap 2, leap 3 }' | tmp/main -o sheet.svg
+
+   It should measure a `leap 3`. NOTES.md says that it shows the beats around the longest leap, and is
+   drawn only "with room to measure any leap". It has three figures of `1.0 m`, and none for its three
+   leaps of 1.5 m, though both its lions are making one. In 4 of 96 enlargements, the longest leap had
+   no figure. If "a figure that has no room is left out" is meant to allow this, the first rule is wrong.
+
+### For the owner to decide
+
+- A contest's sheet can give rivals the same name. `submissions/ann/routine.lion` and
+  `submissions/bo/routine.lion` are both `submission...outine.lion` in its standings, and `李明.lion`
+  and `王芳.lion` are both `??.lion`, even in the title. NOTES.md allows both, but the ring then doesn't
+  say who won. The printed standings are right.
+- In the first close-up of `wheel left, leap 3`, the dancers are drawn in a heap, with the tail's face
+  in the head's lap. The lion faces left while its arrow goes right. SPEC.md asks for skilled athletes,
+  and `wheel right` is clear.
+- The plan is captioned "landings per pole", but has no numbers for `repeat 7 { leap 3 }`, which is too
+  wide, or on a pole with 100 landings, as in `turn left repeat 200 { leap 4, turn left, turn left }`.
+  It looks deliberate, but neither README.md nor NOTES.md says so.
+
+### What else I tried
+
+- In Chromium, I checked about 1,900 sheets for writing under or on a lion, and looked at 15.
+- On 900 of them, each close-up's caption had the true moves, the longest leap had a close-up, and any
+  enlargement included it. All of 136 long strips, at many slopes, had an enlargement.
+- A routine from a terminal, a socket, a slow non-blocking pipe and a file that's partly read already.
+- `-o` to a named pipe, a dangling link, `/dev/stdout`, a name of 255 bytes and a file of mode 600.
+- Four runs saving to one file at once, and 75 runs sent a signal near their end. The file was always
+  the old one or a whole sheet. One SIGTERM left a hidden `.saving~` file beside it.
+- A contest with 3,000 winners and a limit of 64 open files, and names with characters that XML forbids.
+
 ## 2027-01-07, at 8b570c7
 
 Three bugs, all small or rare. I found no wrong score, wrong standing or panic.
