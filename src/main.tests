@@ -372,6 +372,25 @@ test "the first fault stops a contest, with no standings and no sheet" with scen
   })
 }
 
+const would_overwrite_message: Str = "poles: the drawing would overwrite the routine\n"
+
+test "an answer isn't taken for the sheet when the sheet's name is forgotten" with scenarios {
+  with_tool(() => {
+    routines: List<(Str, Str)> = [("c.lion", forest), ("ann.lion", thrifty), ("bo.lion", dee)]
+    for (name, text) in routines { write_file(name, text) }
+    result = run_command(each("--against c.lion -o ann.lion bo.lion", "bo.lion -o ann.lion"))
+    expect read_file("ann.lion") == thrifty
+    expect result == CommandResult { exit_code: 2, stderr: would_overwrite_message }
+    expect_standings(routines, """
+      to beat: 8 leaps over 8 different gaps, 12.0 m in all, on 24 poles
+      1. ann.lion: 11 poles
+      2. bo.lion: 12 poles
+      3. c.lion: 24 poles (the challenge)
+      winner: ann.lion
+      """)
+  })
+}
+
 test "a contest whose sheet can't be saved has no standings, and exits with 3" with scenarios {
   with_tool(() => {
     result = run_command("--against in in -o nowhere/out.svg")

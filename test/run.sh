@@ -51,6 +51,13 @@ for name in in ./in link hard_link; do
   done
 done
 
+# Bash gives a long here-string as a temporary file, which is neither a pipe nor the routine's own.
+yes 'leap 3  # a bold one' | head -n 3200 > long
+cp long long_before
+expect_exit 2 bash -c '"$PROGRAM" -o long <<< "$(cat long)"'
+expect_text err 'the drawing would overwrite the routine'
+cmp long long_before
+
 # Any other file is replaced, and a routine may come through a pipe.
 expect_exit 0 "$PROGRAM" -o before < in
 cmp before sheet.svg
