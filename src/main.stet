@@ -57,6 +57,18 @@ fn read_source(path: Path?) -> Source {
 }
 
 fn would_overwrite(sources: [Source], out: Path?) -> Bool {
+  // Whatever the sources are, a file is given up only after it's been read and holds no routine.
+  claim if succeeds and not result and out is some(path) {
+    any io.stat(path: asked) returned found {
+      asked == path
+        and if found?.kind is some(:file) {
+          any io.read(path: opened) returned contents {
+            opened == path and holds_routine(contents) returned false
+          }
+        }
+    }
+  }
+
   path = out else return false
   output = io.stat(path) else return false
   if sources.any(source => source.file is some(input) and input.is_same_file(output)) {

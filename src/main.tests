@@ -391,6 +391,32 @@ test "an answer isn't taken for the sheet when the sheet's name is forgotten" wi
   })
 }
 
+// Each way to ask for a drawing, alone or in a contest, and whether or not the dance ends well.
+fn any_run() -> Text {
+  write_file("fell", "leap 4")
+  each("in", "fell", "in --poles 2", "", "-", "--against in in", "--against in fell")
+}
+
+test "no run replaces a routine, whether or not it reads it" (kept: Sample) with scenarios {
+  with_tool(() => {
+    text = each("# mine\n", "\u{feff},\r\n", "REPEAT 10001 \{ rear }\n") + text_of(kept.moves())
+    write_file("kept", text)
+    expect run_command("{any_run()} -o kept", input: "rear")
+      == CommandResult { exit_code: 2, stderr: would_overwrite_message }
+    expect read_file("kept") == text
+  })
+}
+
+test "any run replaces an old sheet, a blank file or one with a mistake" with scenarios {
+  with_tool(() => {
+    write_file("out", each(run_command("", input: "step").stdout, "", " \n", "leap year"))
+    arguments = any_run()
+    expect run_command("{arguments} -o out", input: "rear")
+      == run_command("{arguments} -o new", input: "rear")
+    expect read_file("out") == read_file("new")
+  })
+}
+
 test "a contest whose sheet can't be saved has no standings, and exits with 3" with scenarios {
   with_tool(() => {
     result = run_command("--against in in -o nowhere/out.svg")
