@@ -23,6 +23,7 @@ None.
 13. With `--poles N`, no more than N poles ever stand, even after the tail's last beat.
 14. A routine that fits on N poles gives the same sheet, score and exit code as it does without
     `--poles`.
+15. `-o` never replaces a file that reads as a routine and isn't blank, whether or not the run reads it.
 
 ## Other rules
 - The same daring is the same number of leaps, number of different gaps and total length.
@@ -40,9 +41,8 @@ None.
 - A line ends at LF, CR LF or CR.
 - Words may be in either case. An empty routine draws the lion standing on its first two poles.
 - The same routine always gives the same file.
-- `-o` never saves the drawing over the routine, and exits with 2 instead. If the routine is piped or
-  typed in, its file isn't known, so `-o` refuses any file that reads as a routine and isn't blank.
-  Only `-o` is checked, and not the shell's `>` or `>>`.
+- A file of comments alone reads as a routine, and isn't blank.
+- A file that `-o` can't read might be a routine, so it's kept, and the exit code is 3.
 - A file whose routine is too long is still a routine, and `-o` protects it. If that's also the
   routine being danced, the message is that it's too long, since there's no drawing to save.
 - The stage shows up to five lions, at the boldest beats that have room for a lion and its label.

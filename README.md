@@ -11,15 +11,15 @@ rises wherever a dancer lands, and the best routines need the fewest.
     echo 'rear, repeat 3 { leap }' | tmp/main > tmp/mine.svg
 
 The score goes to standard error. The exit code is 1 after an impossible move, which still gives a
-drawing, 2 if the routine can't be read, is too long or would be overwritten by `-o`, and 3 if the
-drawing can't be written.
+drawing, 2 if the routine can't be read or is too long, or if `-o` would overwrite a routine, and 3 if
+the drawing can't be written.
 
-`-o` won't save the drawing over the routine, but that leaves two things unprotected:
+`-o` refuses any file that reads as a routine and isn't blank, whether or not this run reads it. It
+also refuses any file that the run reads by name. That leaves two things unprotected:
+- `-o` may replace a file with a mistake in it, unless the run reads that file by name. So
+  `sed s/lep/leap/ r | tmp/main -o r` replaces `r`.
 - The shell's `>` and `>>` aren't checked. `tmp/main r > r` empties the routine before the program
   starts, and `tmp/main r >> r` adds the drawing to its end.
-- A piped routine's file isn't known, so `-o` then refuses any file that reads as a routine and isn't
-  blank. A file with a mistake in it doesn't read as one, so `sed s/lep/leap/ r | tmp/main -o r`
-  replaces it.
 
 ## The words
 
@@ -89,11 +89,11 @@ The exit code is 0 whoever wins. The first of these stops a contest, with no sta
 | there's no answer, a file is given as `-`, or a file can't be read | 2 |
 | the challenge can't be danced to its end | 1 or 2, as it gives alone |
 | the challenge has no leap | 2 |
-| `-o` would overwrite any of the routines | 2 |
+| `-o` would overwrite a routine, in the contest or not | 2 |
 | the sheet can't be written | 3 |
 
-A routine can still come through a pipe that has a name, such as `/dev/stdin`. `-o` then refuses any
-file that isn't blank and either reads as a routine or has just the bytes that were piped.
+A routine can still come through a pipe that has a name, such as `/dev/stdin`. `-o` then also
+refuses a file that has just the bytes that were piped, unless it's blank.
 
 ## The limit on moves
 
@@ -113,7 +113,8 @@ In a contest, the limit is for each routine. Judging 1,000 of the longest takes 
 sheet with two that cover an area takes under 1 s and 170 MB, for a file of 50 MB.
 
 The routine's text has no limit, and is read whole. Repeats nested 100,000 deep can take several
-seconds.
+seconds. `-o` reads a file whole before it replaces it, which takes 0.1 s and 130 MB for the largest
+sheet.
 
 ## How sure it is
 
@@ -152,9 +153,9 @@ The rest of a contest is only tested: that each routine gets the score or the me
 alone, the order within a tie and among those that are out, and the printed lines.
 
 **Partly proved:**
-- `-o` doesn't overwrite a routine. It's proved only that a check runs, and passes, before anything is
-  saved. That the check recognises the routines' files is only tested, and it misses some, as the top
-  of this page and REVIEWS.md say.
+- `-o` doesn't replace a routine. It's proved that a file that's there when `-o` looks is saved over
+  only after it's been read, and judged to hold no routine. That judgement is only tested, and so is
+  recognising the run's own files.
 - A lone routine that's too long writes only its message. It's proved that it gets no drawing, and the
   rest is only tested.
 - The lion is inked at its boldest beats. It's proved only that a longer leap ranks as bolder, with a

@@ -75,13 +75,14 @@ fn would_overwrite(sources: [Source], out: Path?) -> Bool {
     return true
   }
 
-  // A pipe hides where a routine came from, so any file that holds a routine might be its own. An
-  // answer with a mistake doesn't read as a routine, and is known only by its bytes.
-  piped = sources.filter(source => source.file?.kind is not some(:file))
-  if piped.is_empty() or output.kind is not :file { return false }
+  // Reading a pipe or a device could wait, or use up what's in it.
+  if output.kind is not :file { return false }
   contents = io.read(path)
-  holds_routine(contents)
-    or (not contents.trim().is_empty() and piped.any(source => source.bytes == contents))
+  if holds_routine(contents) { return true }
+
+  // A pipe hides where an answer came from, so one with a mistake is known only by its bytes.
+  not contents.trim().is_empty()
+    and sources.any(source => source.file?.kind is not some(:file) and source.bytes == contents)
 }
 
 fn holds_routine(contents: [u8]) -> Bool {

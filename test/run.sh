@@ -58,7 +58,8 @@ expect_exit 2 bash -c '"$PROGRAM" -o long <<< "$(cat long)"'
 expect_text err 'the drawing would overwrite the routine'
 cmp long long_before
 
-# Any other file is replaced, and a routine may come through a pipe.
+# A file that holds no routine is replaced, and a routine may come through a pipe.
+echo '<svg/>' > before
 expect_exit 0 "$PROGRAM" -o before < in
 cmp before sheet.svg
 cat in | expect_exit 0 "$PROGRAM"
@@ -67,6 +68,13 @@ cat in | expect_exit 0 "$PROGRAM" -o before
 cmp before sheet.svg
 cat in | expect_exit 0 "$PROGRAM" -o /dev/stdout
 cmp out sheet.svg
+
+# A pipe or a device is written to, and isn't read first.
+expect_exit 0 "$PROGRAM" in -o /dev/null
+cat fifo > received &
+expect_exit 0 "$PROGRAM" in -o fifo
+wait
+cmp received sheet.svg
 
 # A contest's sheet replaces none of its routines, even one that's out or that came through a pipe.
 printf 'leap 3\n' > challenge
@@ -87,13 +95,15 @@ for name in typo ./typo typo_link typo_hard_link; do
   done
 done
 
-# A routine that's not in the contest is any other file. A name needn't be UTF-8.
+# A routine that's not in the contest is kept too. A name needn't be UTF-8.
 odd_name=$(printf 'a\377\nb')
 cp challenge "$odd_name"
 cp challenge spare
-expect_exit 0 "$PROGRAM" --against challenge "$odd_name" -o spare
+expect_exit 2 "$PROGRAM" --against challenge "$odd_name" -o spare
+cmp spare challenge
+expect_exit 0 "$PROGRAM" --against challenge "$odd_name" -o sheet.svg
 expect_text out '1. a\x{ff}\x0ab: 4 poles'
-expect_text spare '</svg>'
+expect_text sheet.svg '1 leap over 1 gap, 1.5 m in all, on 4 poles</title>'
 [ ! -s err ]
 
 expect_exit 2 "$PROGRAM" --against challenge .
