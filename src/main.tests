@@ -123,6 +123,25 @@ test "an impossible move within the limit ends the dance, however long the routi
   })
 }
 
+test "a count too large for an Int is still a count" with scenarios {
+  with_tool(() => {
+    result = run_command("-o out.svg", input: "repeat 10000000000000000000 \{ leap, turn left }")
+    expect result.exit_code == 1
+      and result.stderr.ends_with(
+        "line 1: Beat 5: leap 2 would land the head on the pole where the tail stands. "
+          + "One pole, one dancer.\n"
+      )
+
+    expect read_file("out.svg") is some(svg) and svg.ends_with("</svg>\n")
+    expect run_command("", input: "repeat 1{"0".repeat(60)} \{ rear }")
+      == CommandResult { exit_code: 2, stderr: too_long }
+    expect run_command("", input: "repeat {"0".repeat(25)} \{ rear }") == CommandResult {
+      exit_code: 2,
+      stderr: "poles: line 1, column 8: `repeat` needs a count, as in `repeat 3 \{ leap }`\n",
+    }
+  })
+}
+
 test "a mistake is reported first, even after too many moves" with scenarios {
   with_tool(() => {
     expect run_command("", input: "repeat 10001 \{ step }\nturn") == CommandResult {
