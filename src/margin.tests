@@ -69,6 +69,26 @@ test "of moves that read alike, only the refused one is red" {
     == "step, repeat 3 \{ *leap 2,* turn left }, leap 2"
 }
 
+type Digit = Int where 0 <= it <= 9
+type FirstDigit = Int where 1 <= it <= 9
+
+test "a count of any length is danced, and copied out whole or visibly cut short" (
+  zeros: u8,
+  first: FirstDigit,
+  more: [Digit; 40],
+) {
+  count = "{first}{more[..each(0, 9, 17, 18, 19, 40)].map(digit => "{digit}").join("")}"
+  text = "repeat {"0".repeat(zeros)}{count} \{ leap, turn left }"
+  expect perform(parse(text)).mishap?.beat == if count is "1" | "2" { none } else { 5 }
+
+  shown = writing_on(margin_of(text)).words().list()[3]
+  if shown.strip_suffix("...") is some(start) {
+    expect count.starts_with(start) and 0 < start.size < count.size and count.to_int() is none
+  } else {
+    expect shown == count
+  }
+}
+
 fn expect_true_listing(margin: Mark, moves: [Move], refused: Int?) {
   words = List.filled_by(moves.size, at => if at == refused {
     "*{moves[at].words()}*"
