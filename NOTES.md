@@ -38,6 +38,8 @@ None.
 - The costume's stretch is measured across the floor, from pole to pole. All poles are equally tall.
 - A leap is from 2 to 4,294,967,295 squares, and a repeat needs a count of at least 1 and something
   to repeat. Anything else is a mistake in the text, and gives no drawing.
+- A count may have any number of digits. The margin shows one above 9,223,372,036,854,775,807 as its
+  first 18 digits and `...`.
 - A line ends at LF, CR LF or CR.
 - Words may be in either case. An empty routine draws the lion standing on its first two poles.
 - The same routine always gives the same file.

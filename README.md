@@ -30,7 +30,7 @@ also refuses any file that the run reads by name. That leaves two things unprote
 | `turn left`, `turn right` | makes a quarter turn on the same pole, so the lion can travel sideways or back |
 | `wheel left`, `wheel right` | hops a quarter circle round the lion's middle, so the whole lion comes about |
 | `rear` | rises on one leg |
-| `repeat N { … }` | dances the words inside N times. Repeats can nest |
+| `repeat N { … }` | dances the words inside N times. N is at least 1, and may have any number of digits. Repeats can nest |
 
 Spaces, commas or new lines separate the words, and `#` begins a comment.
 
@@ -121,7 +121,8 @@ sheet.
 **Proved,** from the routine's words as they were read, to the dance and its score:
 - The head starts two squares in front of the tail, and both face ahead.
 - The head dances the routine's moves in order, as if each repeat were written out. The tail performs
-  each of them on the next beat, including the last.
+  each of them on the next beat, including the last. A count above 9,223,372,036,854,775,807 is read as
+  its first 18 digits, which is still far more rounds than any dance reaches.
 - Each move takes a dancer where the table of words says.
 - Every landing has a pole, and every pole has had a landing.
 - At the end of every beat, the dancers are on different poles, at most 2.5 m apart.

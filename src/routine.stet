@@ -3,7 +3,13 @@ import scan
 import ./floor { Side }
 import ./moves { LeapLength, Move }
 
-pub type RepeatCount = Int where it >= 1
+pub type Rounds = Int where it >= 1
+
+// A count that's too large for an Int is cut to its first digits. It dances the same, since each
+// round has a move, and they still give far more rounds than a dance may have moves.
+pub data RepeatCount { rounds: Rounds, is_cut: Bool = false }
+
+const digits_kept = 18
 
 // A routine is a flat list and not a tree, so that repeats can nest to any depth.
 pub type Word = move(Move) | repeat(RepeatCount) | end
@@ -11,7 +17,7 @@ pub type Word = move(Move) | repeat(RepeatCount) | end
 pub fn Word.text(self) -> Text {
   match self {
     :move(move) => move.words()
-    :repeat(count) => "repeat {count} \{"
+    :repeat(count) => "repeat {count.rounds}{if count.is_cut { "..." } else { "" }} \{"
     :end => "}"
   }
 }
@@ -39,7 +45,7 @@ spec fn block_from(cues: [Cue], at: Int) -> [(Move, Int)] {
   match cues[at].word {
     :move(move) => [(move, at)] + block_from(cues, at + 1)
     :repeat(count) =>
-      times(block_from(cues, at + 1), count) + block_from(cues, after_block(cues, at + 1))
+      times(block_from(cues, at + 1), count.rounds) + block_from(cues, after_block(cues, at + 1))
     :end => []
   }
 }
@@ -97,8 +103,11 @@ fn read_leap_length(edit input: scan.Scanner) -> LeapLength {
 
 fn read_repeat_count(edit input: scan.Scanner) -> RepeatCount {
   (token, start) = next_token(edit input)
-  if token.parse_digits(10) is some(number) and RepeatCount.of(number) is some(count) {
-    return count
+  digits = token.trim_start_chars("0")
+  is_cut = digits.bytes.all(char => char.is_digit()) and digits.parse_digits(10) is none
+  kept = if is_cut { digits.first_bytes(digits_kept) } else { digits }
+  if kept.parse_digits(10) is some(number) and Rounds.of(number) is some(rounds) {
+    return RepeatCount { rounds, is_cut }
   }
 
   fail input.error_at(start, "`repeat` needs a count, as in `repeat 3 \{ leap }`")
@@ -215,7 +224,8 @@ pub Player is Iterator {
       @next_cue += 1
       match cue.word {
         :move(move) => return (move, at)
-        :repeat(count) => @repetitions.push(Repetition { first_cue: at + 1, rounds_left: count })
+        :repeat(count) =>
+          @repetitions.push(Repetition { first_cue: at + 1, rounds_left: count.rounds })
         :end => {
           ended = @repetitions.pop() else panic("parse gives every end a repeat")
           if ended.rounds_left > 1 {

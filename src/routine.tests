@@ -50,7 +50,7 @@ test "a mistake is reported where it was made" {
   expect error_of("wheel round") == "1:7 `wheel` needs `left` or `right`"
   expect error_of("leap {each("0", "1", "-3", "2.5", "4294967296", "9".repeat(30))}")
     == "1:6 `leap` takes a whole number of squares, such as 2, 3 or 4"
-  expect error_of("repeat {each("0", "-1", "", "9".repeat(19))}\{ step }")
+  expect error_of("repeat {each("0", "-1", "", "0".repeat(25), "9".repeat(25) + "x")}\{ step }")
     == "1:8 `repeat` needs a count, as in `repeat 3 \{ leap }`"
   expect error_of("repeat 2 step").starts_with("1:10 expected")
   expect error_of("step repeat 2 \{ step") == "1:6 this `repeat` has no `}`"
@@ -93,7 +93,7 @@ test "any gaps between the words give the same routine, with each word on its li
 ) {
   words = phrases.flat_map(phrase => {
     moves = ([phrase.first] + phrase.rest).map(move => Word.move(move))
-    [Word.repeat(phrase.count)] + moves + [Word.end]
+    [Word.repeat(RepeatCount { rounds: phrase.count })] + moves + [Word.end]
   })
 
   var text = "", line = 1, used = 0, expected = List<Cue>()

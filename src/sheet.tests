@@ -173,6 +173,7 @@ test "long dances, long lines and huge numbers stay on the page" {
       "wheel right, ".repeat(60),
       "repeat 1 \{\n".repeat(6) + "leap 4294967295" + "}".repeat(6),
       "repeat 1 \{\n".repeat(6) + "repeat 9000000000000000000 \{ leap 4" + "}".repeat(7),
+      "repeat 1 \{\n".repeat(6) + "repeat {"4".repeat(1000)} \{ leap 4" + "}".repeat(7),
     )
   )
 }
