@@ -98,3 +98,19 @@ test "each gap that the head leaps is measured once, if there's room" {
   expect stage.groups("measurement").map(gap => gap.writings()[0].text())
     == ["1.0 m", "1.5 m", "2.0 m"]
 }
+
+fn inked_beats(stage: Mark) -> List<Int> {
+  stage.writings().map(label => {
+    label.text().trim_prefix("beat ").to_int() else panic("the label names no beat")
+  })
+}
+
+test "the boldest move is inked, even if a lesser one is better seen" {
+  (routine, beat) = each(
+    ("repeat 8 \{ leap 2 } turn right, leap 3", 10),
+    ("leap 3, leap 3, turn left, leap 4", 4),
+    ("rear, turn right, leap 3", 3),
+  )
+
+  expect inked_beats(sheet_of(routine).group("stage")).has(beat)
+}
