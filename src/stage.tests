@@ -1,5 +1,5 @@
 import ./dance { PoleLimit }
-import ./model { FewPoles, Sample, gallery, model, shortages }
+import ./model { FewPoles, Sample, Tracks, gallery, model, moves_of, shortages }
 import ./moves { Move }
 import ./scene { arcs_in, narrow, plates_in, views_fitting }
 import ./viewer { Mark, is_near, sheet_for, sheet_of }
@@ -46,6 +46,7 @@ fn expect_true_stage(moves: [Move], poles: PoleLimit? = none) {
     expect labels[at].place().y < horn.y and (labels[at].place() - horn).length() < 100
   }
 
+  expect_boldest_inked(stage, tracks)
   stop = tracks.stop else {
     expect stage.groups("refused").is_empty()
     return
@@ -56,6 +57,13 @@ fn expect_true_stage(moves: [Move], poles: PoleLimit? = none) {
     "the cross",
     view => view.shows_refusal(stage.group("refused"), tracks.refused_hop(stop)),
   )
+}
+
+const boldest_first: List<Move> = [:leap(4), :leap(3), :rear, :leap(2)]
+
+fn expect_boldest_inked(stage: Mark, tracks: Tracks) {
+  boldest = boldest_first.first_where(move => tracks.danced.has(move)) else return
+  expect inked_beats(stage).any(beat => tracks.hop(:head, beat).move == boldest)
 }
 
 // All the poles are equally tall, and the far ones are drawn first.
@@ -110,6 +118,24 @@ test "the boldest move is inked, even if a lesser one is better seen" {
     ("repeat 8 \{ leap 2 } turn right, leap 3", 10),
     ("leap 3, leap 3, turn left, leap 4", 4),
     ("rear, turn right, leap 3", 3),
+  )
+
+  expect inked_beats(sheet_of(routine).group("stage")).has(beat)
+}
+
+test "the boldest move is inked whichever way it goes, and however long the dance is" {
+  lesser = each("step", "leap 2", "rear, step")
+  bearing = each("turn left", "turn right", "wheel left", "wheel right", "wheel left, turn left")
+  bolder = each("rear", "leap 3", "leap 4")
+  routine = "repeat {each(2, 300)} \{ {lesser} } {bearing}, {bolder}"
+  expect_boldest_inked(sheet_of(routine).group("stage"), model(moves_of(routine)))
+}
+
+// While the lion lies north, it's seen nearly end on.
+test "of equal moves, one is inked where the dancers are well apart on the page" {
+  (routine, beat) = each(
+    ("wheel left, step, rear, wheel right, step, rear", 6),
+    ("rear, wheel left, leap 2, rear", 1),
   )
 
   expect inked_beats(sheet_of(routine).group("stage")).has(beat)
