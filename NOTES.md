@@ -24,6 +24,7 @@ None.
 14. A routine that fits on N poles gives the same sheet, score and exit code as it does without
     `--poles`.
 15. `-o` never replaces a file that reads as a routine and isn't blank, whether or not the run reads it.
+16. If the head dances any leap or rear, the stage has a lion on a beat when it makes the boldest.
 
 ## Other rules
 - The same daring is the same number of leaps, number of different gaps and total length.
@@ -47,9 +48,10 @@ None.
 - A file that `-o` can't read might be a routine, so it's kept, and the exit code is 3.
 - A file whose routine is too long is still a routine, and `-o` protects it. If that's also the
   routine being danced, the message is that it's too long, since there's no drawing to save.
-- The stage shows up to five lions, at the boldest beats that have room for a lion and its label.
-  Longer leaps are bolder, and a rear comes between a leap of 2 and a leap of 3. Up to three beats
-  get a close-up.
+- Longer leaps are bolder, and a rear comes between a leap of 2 and a leap of 3. Of the beats with the
+  head's boldest move, the stage inks the one whose dancers are best seen, from the side that suits it.
+- The stage has up to four more lions, at bold beats that are well seen and have room for a lion and
+  its label. Up to three beats get a close-up.
 - Beat 0 is inked or given a close-up only if no move is danced. A beat on which the dancers only turn
   or hold still gets a close-up only if the dance has no other kind.
 - A dance that's a thin strip also has its boldest stretch enlarged, in the room that it leaves on the

@@ -160,8 +160,8 @@ alone, the order within a tie and among those that are out, and the printed line
 - A lone routine that's too long writes only its message. It's proved that it gets no drawing, and the
   rest is only tested.
 - The lion is inked at its boldest beats. It's proved only that a longer leap ranks as bolder, with a
-  rear between a leap of 2 and one of 3. Choosing the beats to ink or enlarge is only tested. The stage
-  also weighs the tail's move and the angle of view, so it can leave out the longest leap.
+  rear between a leap of 2 and one of 3. Choosing the beats to ink or enlarge is only tested, and so
+  is the rule that the stage inks the head's boldest leap or rear.
 
 No proof covers reading text, writing it or drawing. The proofs are about runs that finish, so they
 don't rule out a crash or running out of memory.

@@ -58,22 +58,35 @@ pub fn Instant.figure(self, camera: Camera) -> Figure {
   }
 }
 
+// How well the camera parts the two dancers, from 0 to 1.
+fn Instant.clarity(self, camera: Camera) -> F64 {
+  figure = @figure(camera)
+  min((figure.head.x - figure.tail.x).abs() / camera.scale, 1)
+}
+
 // Boldness counts for less where the camera sees one dancer in front of the other, or sees
 // a flight end on.
-pub fn Instant.appeal(self, camera: Camera) -> F64 {
-  figure = @figure(camera)
-  metres_across = (figure.head.x - figure.tail.x).abs() / camera.scale
+fn Instant.appeal(self, camera: Camera) -> F64 {
   foreshortening = if @head.from.y == @head.to.y { 1.0 } else { 0.8 }
-  F64(@boldness() + 1) * min(metres_across, 1).powi(3) * foreshortening
+  F64(@boldness() + 1) * @clarity(camera).powi(3) * foreshortening
+}
+
+// The stage always inks the instant that's highest in this. It's the head's boldest leap or rear,
+// however poorly that's seen, and of equals the clearest. Without any, it's the most appealing.
+pub fn Instant.priority(self, camera: Camera) -> (Int, F64, F64) {
+  if @head.move is not some(:leap(_) | :rear) { return (0, 0, @appeal(camera)) }
+  (boldness_of(@head.move), @clarity(camera).round_to(2), @appeal(camera))
 }
 
 const most_lions = 5
 
-// The most appealing instants whose lions stay `spacing` apart on the page. Each move of the head's
-// gets its chance before any is shown twice. Of equals, the farthest hides the fewest poles.
+// The instant with the highest priority, and then the most appealing ones whose lions stay
+// `spacing` apart on the page. Each move of the head's gets its chance before any is shown twice.
+// Of equals, the farthest hides the fewest poles.
 pub fn boldest_apart(instants: [Instant], camera: Camera, spacing: F64) -> List<Instant> {
   ranked = instants.sorted_by(instant => (-instant.appeal(camera), -instant.head.to.y))
-  var chosen = List<Instant>()
+  boldest = ranked.max_by(instant => instant.priority(camera)) else return []
+  var chosen: List<Instant> = [boldest]
   for may_repeat in [false, true] {
     for instant in ranked {
       if chosen.size == most_lions or instant.appeal(camera) < ranked[0].appeal(camera) / 3 {

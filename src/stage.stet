@@ -101,18 +101,15 @@ fn label_lions(instants: [Instant], camera: Camera, frame: Box) -> List<Lion> {
   lions
 }
 
-// Stands on whichever side shows the lion better.
+// Stands on whichever side shows the boldest lion better.
 fn best_view(instants: [Instant]) -> Camera {
   right = Camera.oblique(:right)
   left = Camera.oblique(:left)
-  advantage = best_appeal(instants, left) - best_appeal(instants, right)
-  if advantage > 0 { left } else { right }
+  if highest_priority(instants, left) > highest_priority(instants, right) { left } else { right }
 }
 
-fn best_appeal(instants: [Instant], view: Camera) -> F64 {
-  var best = 0.0
-  for instant in instants { best = max(best, instant.appeal(view)) }
-  best
+fn highest_priority(instants: [Instant], view: Camera) -> (Int, F64, F64) {
+  instants.map(instant => instant.priority(view)).max() else panic("a dance has an instant")
 }
 
 // The poles and the arcs above them.
