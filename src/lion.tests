@@ -2,6 +2,7 @@ import ./flights { Camera }
 import ./floor { turned }
 import ./ink { crimson, jade, scarlet }
 import ./moments { distinct_instants }
+import ./paint { is_inside }
 import ./performance { perform }
 import ./routine { parse }
 import ./studies { side_view }
@@ -45,14 +46,6 @@ fn along(line: [Point]) -> List<Point> {
       at => List.filled_by(11, n => line[at].mix(line[at + 1], F64(n) / 10)),
     )
     .flat_map(stretch => stretch)
-}
-
-fn is_inside(p: Point, shape: [Point]) -> Bool {
-  crossings = List.filled_by(shape.size - 1, at => (shape[at], shape[at + 1])).count(((a, b)) => {
-    (a.y > p.y) != (b.y > p.y) and p.x < a.mix(b, (p.y - a.y) / (b.y - a.y)).x
-  })
-
-  crossings % 2 == 1
 }
 
 // The cloth's place among the lion's marks, and its outline: along the ridge and back by the hem.
