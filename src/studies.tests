@@ -2,10 +2,11 @@ import ./dance { PoleLimit }
 import ./floor { Spot }
 import ./model { FewPoles, Hop, Sample, Stop, Tracks, gallery, metres_between, model, shortages }
 import ./moves { Move }
+import ./paint { blots_of }
 import ./performance { perform }
 import ./routine { parse }
 import ./scene { View, arcs_in, crossed_spot, narrow, plates_in, reads_as, role_of, views_fitting }
-import ./viewer { Mark, is_red, sheet_for }
+import ./viewer { Mark, is_red, sheet_for, sheet_of }
 
 fn studied_beats(text: Str) -> List<Int> {
   boldest_of_each_kind(distinct_instants(perform(parse(text)).dance), 3)
@@ -134,4 +135,33 @@ test "on few poles, each study shows the beat that it names" (sample: Sample, po
 
 test "when the poles run out, the last study crosses out the one that's lacking" {
   for (moves, poles) in shortages() { expect_true_studies(moves, poles) }
+}
+
+fn covers(mark: Mark, box: Box) -> Bool { blots_of(mark).any(blot => blot.touches(box)) }
+
+fn expect_faces_in_sight(study: Mark) {
+  [tail, head] = study.group("lion").groups("athlete") else panic("a lion has two dancers")
+  for (dancer, other) in [(tail, head), (head, tail)] {
+    expect not covers(other, blots_of(dancer.group("face"))[0].box)
+  }
+}
+
+fn expect_lion_to_face_its_arrow(study: Mark) {
+  arc = arcs_in(study).first_where(drawn => drawn.role is :head) else panic("the head has no arc")
+  expect (arc.to.x - arc.from.x) * study.group("lion").axes.x.x > 0
+}
+
+fn expect_clear_cross(study: Mark) {
+  expect not covers(study.group("lion"), blots_of(study.group("refused"))[1].box)
+}
+
+test "a wheel's close-up has both faces in sight, and the lion faces the way that it goes" {
+  study = sheet_of("wheel {each("left", "right")}, leap 3").group("studies").groups("study")[0]
+  expect_faces_in_sight(study)
+  expect_lion_to_face_its_arrow(study)
+}
+
+test "a refused wheel's cross is clear of the lion" {
+  sheet = sheet_of("wheel {each("left", "right")}, leap 3", 2)
+  expect_clear_cross(sheet.group("studies").groups("study")[1])
 }
