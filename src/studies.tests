@@ -1,12 +1,15 @@
 import ./dance { PoleLimit }
 import ./floor { Spot }
-import ./model { FewPoles, Hop, Sample, Stop, Tracks, gallery, metres_between, model, shortages }
+import ./model {
+  FewPoles, Hop, Sample, Stop, Tracks, gallery, metres_between, model, moves_of, shortages,
+}
+import ./moments { instant_on }
 import ./moves { Move }
 import ./paint { blots_of }
 import ./performance { perform }
 import ./routine { parse }
 import ./scene { View, arcs_in, crossed_spot, narrow, plates_in, reads_as, role_of, views_fitting }
-import ./viewer { Mark, is_red, sheet_for, sheet_of }
+import ./viewer { Mark, is_red, read_svg, sheet_for, sheet_of }
 
 fn studied_beats(text: Str) -> List<Int> {
   boldest_of_each_kind(distinct_instants(perform(parse(text)).dance), 3)
@@ -164,4 +167,72 @@ test "a wheel's close-up has both faces in sight, and the lion faces the way tha
 test "a refused wheel's cross is clear of the lion" {
   sheet = sheet_of("wheel {each("left", "right")}, leap 3", 2)
   expect_clear_cross(sheet.group("studies").groups("study")[1])
+}
+
+// The narrowest panel that a sheet has.
+const small_panel = Box { left: 0, top: 0, right: 272, bottom: 315 }
+
+fn drawn(draw: fn(edit Canvas)) -> Mark {
+  var canvas = Canvas.new()
+  draw(edit canvas)
+  read_svg(canvas.svg(1, 1, ""))
+}
+
+fn any_move() -> Text {
+  each(
+    "step",
+    "leap 2",
+    "leap 3",
+    "leap 4",
+    "turn left",
+    "turn right",
+    "wheel left",
+    "wheel right",
+    "rear",
+    "",
+  )
+}
+
+// The camera goes round with the lion, so a close-up depends only on which way the dancers face
+// along it, and on their two moves. These are all that a routine can give.
+test "in every close-up both faces are in sight, and a lion that leaps or wheels faces its arrow" {
+  opening = "wheel right " + "turn left ".repeat(each(0..4))
+  dance = perform(parse("{opening} {any_move()} {any_move()}")).dance
+  for beat in dance.beats.size - 2..dance.beats.size {
+    instant = instant_on(dance, beat)
+    study = drawn((edit canvas) => draw_study(edit canvas, dance, instant, small_panel))
+    expect_faces_in_sight(study)
+    if instant.head.move is some(:leap(_) | :wheel(_)) { expect_lion_to_face_its_arrow(study) }
+  }
+}
+
+// The last move is refused, since there are only the poles that the others need.
+fn expect_clear_stop(routine: Str) {
+  moves = moves_of(routine)
+  performance = perform(parse(routine), PoleLimit.of(model(moves[..moves.size - 1]).poles().size))
+  mishap = performance.mishap else panic("nothing was refused")
+  study = drawn((edit canvas) => draw_stop(edit canvas, performance.dance, mishap, small_panel))
+  expect_faces_in_sight(study)
+
+  // This cross belongs on the tail's pole, at his feet.
+  if mishap.refusal.fault is not :shared_pole { expect_clear_cross(study) }
+}
+
+test "whatever the head can't do, both faces are in sight and the cross is clear of the lion" {
+  opening = each("", "wheel right, leap 3, leap 3 ") + "turn left ".repeat(each(0..4))
+  move = each("step", "leap {each(2..8)}", "wheel left", "wheel right")
+  expect_clear_stop("{opening} {move}")
+}
+
+// Each first takes the tail to where the head will land, and then comes back.
+test "the cross is as clear when it's the tail that lacks a pole" {
+  (side, other) = each(("left", "right"), ("right", "left"))
+  hop = each("step", "leap 2", "leap 3", "leap 4")
+  aside = "turn {side}, {hop}, turn {side}, turn {side}, {hop}, turn {other}"
+  (routine, last) = each(
+    ("leap 2, {aside}, step, step, turn {other}", hop),
+    ("step, turn {side}, step, turn {side}, step, turn {side}, step, turn {side}", "wheel {side}"),
+  )
+
+  expect_clear_stop("{routine}, {last}")
 }
