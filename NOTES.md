@@ -54,6 +54,11 @@ None.
   its label. Up to three beats get a close-up.
 - Beat 0 is inked or given a close-up only if no move is danced. A beat on which the dancers only turn
   or hold still gets a close-up only if the dance has no other kind.
+- In a close-up, neither dancer hides the other's face. Where they'd be too near, the poles are drawn
+  farther apart than the lion's size suggests. Its measurement is still true.
+- A close-up's lion faces right, except where a cross is on its left and so is seen from that side. It
+  faces the way that it leaps or wheels, unless a wheel takes the head back toward the leaping tail.
+- A close-up's cross is clear of the lion, unless it's on the tail's own pole.
 - A dance that's a thin strip also has its boldest stretch enlarged, in the room that it leaves on the
   stage. That's the beats around its longest leap, and of equals, the boldest in all. The enlargement
   shows only those beats' poles, and a dashed line marks them on the whole dance.

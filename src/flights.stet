@@ -50,6 +50,11 @@ pub fn Camera.oblique(side: Side) -> Camera {
   Camera { origin: point(0, 0), east: point(1, 0), north: point(lean, -0.36), scale: 1 }
 }
 
+// Enlarges the floor, and not what stands on it.
+pub fn Camera.spread(self, times: F64) -> Camera {
+  Camera { ..self, east: @east * times, north: @north * times }
+}
+
 pub fn Camera.top_of(self, spot: Spot) -> Point {
   @origin + (@east * F64(spot.x) + @north * F64(spot.y)) * metres_per_square
 }

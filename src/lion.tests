@@ -2,10 +2,11 @@ import ./flights { Camera }
 import ./floor { turned }
 import ./ink { crimson, jade, scarlet }
 import ./moments { distinct_instants }
+import ./moves { Dancer }
 import ./paint { is_inside }
 import ./performance { perform }
 import ./routine { parse }
-import ./studies { side_view }
+import ./studies { clear_view, spread_for_cross }
 import ./viewer { Axes, Mark, read_svg, sheet_of }
 
 fn figure_with(head: Point) -> Figure {
@@ -91,10 +92,17 @@ fn every_figure() -> List<Figure> {
     for pair in moves.flat_map(first => moves.map(second => "{first} {second}")) {
       dance = perform(parse(opening + pair)).dance
       for instant in distinct_instants(dance) {
-        spine = dance.beats[instant.beat].head.spine
-        cameras = [spine, turned(spine, :left), turned(spine, :right)].map(
-          across => side_view(spine, across)
-        )
+        Dancer { spine, facing, .. } = dance.beats[instant.beat].head
+        var cameras: List<Camera> = [clear_view(instant, spine)]
+
+        // A sideways leap is seen from its own side, whether it's danced or refused.
+        is_at_rest = [instant.head, instant.tail].all(flight => flight.from == flight.to)
+        is_sideways = facing == turned(spine, :left) or facing == turned(spine, :right)
+        if is_sideways and (instant.head.is_leap() or is_at_rest) {
+          cameras.push(clear_view(instant, facing))
+        }
+
+        if is_at_rest { cameras.push(cameras[0].spread(spread_for_cross)) }
         for camera in cameras + [Camera.oblique(:left), Camera.oblique(:right)] {
           figure = instant.figure(camera.fitted(metre, metre.grown(50), 100))
           lead = figure.lead()

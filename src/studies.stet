@@ -1,10 +1,12 @@
 // Close-ups of single beats along the foot of the page, each seen from the side.
+import ./athlete { Stance }
 import ./canvas { Box, Canvas, Pen, Point, pencil, point, red_pen }
 import ./dance { Beat, Dance }
 import ./flights { Camera, Flight }
-import ./floor { Heading, Spot, turned }
+import ./floor { Heading, Side, Spot, turned }
 import ./lion { draw_lion }
 import ./moments { Instant, distinct_instants }
+import ./moves { Dancer }
 import ./pencilwork {
   caption_height, draw_arc, draw_caption, draw_measurement, draw_pole_top, pen_for,
 }
@@ -59,16 +61,43 @@ fn boldest_of_each_kind(instants: [Instant], count: Size) -> List<Instant> {
   chosen.sorted_by(instant => instant.beat)
 }
 
-// Sees a leap go from left to right, and keeps the tail on the left even if the leap is sideways.
-pub fn side_view(spine: Heading, across: Heading) -> Camera {
+// Sees `across` go from left to right, with the floor's far side leaning toward `lean`.
+fn side_view(across: Heading, lean: Side) -> Camera {
   away = turned(across, :left)
-  depth = point(if spine == turned(across, :right) { -0.58 } else { 0.58 }, -0.24)
+  depth = point(if lean is :right { 0.58 } else { -0.58 }, -0.24)
   Camera {
     origin: point(0, 0),
     east: point(F64(across.dx), 0) + depth * F64(away.dx),
     north: point(F64(across.dy), 0) + depth * F64(away.dy),
     scale: 1,
   }
+}
+
+// How far apart the dancers have to be across the page, in metres, for the tail's face to be seen.
+table least_lead(head: Stance, tail: Stance) -> F64 {
+  :flying | _       => 1.5  // the head's leg trails behind him
+  :poised | :poised => 0.7
+  else              => 0.95
+}
+
+// Sees `across` go from left to right, unless that puts one dancer behind the other. If they'd
+// still be in a heap, as they are halfway round a wheel, the floor is spread out beneath them.
+pub fn clear_view(instant: Instant, across: Heading) -> Camera {
+  usual = widest_view(instant, [across])
+  view = if lead_in(usual, instant) > 0.25 { usual } else { widest_view(instant, Heading.all) }
+  figure = instant.figure(view)
+  view.spread(max(least_lead(figure.head_stance, figure.tail_stance) / lead_in(view, instant), 1))
+}
+
+// The side view that puts the head farthest to the right of the tail.
+fn widest_view(instant: Instant, headings: [Heading]) -> Camera {
+  views = headings.flat_map(across => [side_view(across, :right), side_view(across, :left)])
+  views.max_by(view => lead_in(view, instant)) else panic("there's a heading")
+}
+
+fn lead_in(view: Camera, instant: Instant) -> F64 {
+  figure = instant.figure(view)
+  figure.head.x - figure.tail.x
 }
 
 // Draws the poles that the dancers use in this instant, and returns a camera that fits them, the
@@ -99,7 +128,7 @@ fn set_scene(
 
 fn draw_study(edit canvas: Canvas, dance: Dance, instant: Instant, panel: Box) {
   head = dance.beats[instant.beat].head
-  view = side_view(head.spine, if instant.head.is_leap() { head.facing } else { head.spine })
+  view = clear_view(instant, if instant.head.is_leap() { head.facing } else { head.spine })
   camera = set_scene(edit canvas, instant, view, none, panel)
   for flight in [instant.tail, instant.head] {
     if flight.from != flight.to { draw_arc(edit canvas, camera, flight) }
@@ -127,8 +156,8 @@ fn draw_stop(edit canvas: Canvas, dance: Dance, mishap: Mishap, panel: Box) {
   }
 
   is_too_far = mishap.refusal.fault is :overstretched
-  view = side_view(head.spine, if is_too_far { head.facing } else { head.spine })
   flight = refused_flight(dance, mishap)
+  view = if is_too_far { clear_view(instant, head.facing) } else { view_of_cross(head, flight.to) }
   camera = set_scene(edit canvas, instant, view, refused_bounds(view, flight), panel)
   draw_lion(edit canvas, instant.figure(camera))
   draw_refused(edit canvas, camera, flight)
@@ -144,6 +173,22 @@ fn draw_stop(edit canvas: Canvas, dance: Dance, mishap: Mishap, panel: Box) {
   pen = Pen { ..red_pen, width: 1.6 }
   draw_caption(edit canvas, panel, 0, "beat {mishap.beat}: no {mishap.move.words()}", pen)
   draw_caption(edit canvas, panel, 1, "both dancers hold their poles", pen)
+}
+
+pub const spread_for_cross = 1.35
+
+// A cross beside the lion is seen from its own side, and the floor is spread until the cross is
+// below the dancers' feet. From the other side, it would be behind their legs.
+fn view_of_cross(head: Dancer, cross: Spot) -> Camera {
+  left = turned(head.spine, :left)
+  squares_left = (cross.x - head.spot.x) * left.dx + (cross.y - head.spot.y) * left.dy
+  view = if squares_left > 0 {
+    side_view(turned(left, :left), :left)
+  } else {
+    side_view(head.spine, :right)
+  }
+
+  if squares_left == 0 { view } else { view.spread(spread_for_cross) }
 }
 
 // Where a measurement meets a pole's shaft.

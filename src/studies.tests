@@ -36,12 +36,14 @@ test "beat 0 is kept for a dance in which no move is danced" {
 }
 
 test "a side view has the leap go right, and the head to the right of the tail" {
-  spine = each(Heading.all)
-  across = each(spine, turned(spine, :left), turned(spine, :right))
-  view = side_view(spine, across)
+  leap = each("leap 3", "turn left, leap 4", "turn right, leap 4")
+  dance = perform(parse("wheel left ".repeat(each(0..4)) + "rear, {leap}")).dance
+  beat = dance.beats.size - 2
+  head = dance.beats[beat].head
+  view = clear_view(instant_on(dance, beat), head.facing)
   origin = Spot { x: 0, y: 0 }
-  expect view.top_of(origin.toward(across, 2)) == point(1, 0)
-  expect view.top_of(origin.toward(spine, 2)).x > 0.5
+  expect view.top_of(origin.toward(head.facing, 2)) == point(1, 0)
+  expect view.top_of(origin.toward(head.spine, 2)).x > 0.5
 }
 
 // From any side of the floor, with the far side up the page and leaning either way.
@@ -149,9 +151,9 @@ fn expect_faces_in_sight(study: Mark) {
   }
 }
 
-fn expect_lion_to_face_its_arrow(study: Mark) {
+fn faces_its_arrow(study: Mark) -> Bool {
   arc = arcs_in(study).first_where(drawn => drawn.role is :head) else panic("the head has no arc")
-  expect (arc.to.x - arc.from.x) * study.group("lion").axes.x.x > 0
+  (arc.to.x - arc.from.x) * study.group("lion").axes.x.x > 0
 }
 
 fn expect_clear_cross(study: Mark) {
@@ -161,7 +163,7 @@ fn expect_clear_cross(study: Mark) {
 test "a wheel's close-up has both faces in sight, and the lion faces the way that it goes" {
   study = sheet_of("wheel {each("left", "right")}, leap 3").group("studies").groups("study")[0]
   expect_faces_in_sight(study)
-  expect_lion_to_face_its_arrow(study)
+  expect faces_its_arrow(study)
 }
 
 test "a refused wheel's cross is clear of the lion" {
@@ -202,7 +204,16 @@ test "in every close-up both faces are in sight, and a lion that leaps or wheels
     instant = instant_on(dance, beat)
     study = drawn((edit canvas) => draw_study(edit canvas, dance, instant, small_panel))
     expect_faces_in_sight(study)
-    if instant.head.move is some(:leap(_) | :wheel(_)) { expect_lion_to_face_its_arrow(study) }
+
+    // A wheel out of a sideways leap can take the head back toward the tail, who's still in the
+    // air.
+    was = dance.beats[max(beat - 1, 0)].head
+    is_backing = instant.tail.is_leap()
+      and instant.head.move is some(:wheel(_))
+      and dance.beats[beat].head.facing == was.spine
+    if instant.head.move is some(:leap(_) | :wheel(_)) {
+      expect faces_its_arrow(study) != is_backing
+    }
   }
 }
 
