@@ -1,6 +1,7 @@
 import ./canvas { Point }
 import ./dance { PoleLimit }
 import ./model { FewPoles, Sample, gallery, moves_of, shortages, text_of }
+import ./paint { blots_of }
 import ./performance { perform }
 import ./routine { parse }
 import ./scene { role_of }
@@ -103,6 +104,19 @@ fn expect_legible(line: Mark, sheet: Mark) {
 
 fn expect_apart(boxes: [Box]) {
   for at, box in boxes { expect not boxes[..at].any(earlier => earlier.overlaps(box)) }
+}
+
+fn lions_in(mark: Mark) -> List<Mark> {
+  if mark.get("class") == "lion" { [mark] } else { mark.children.flat_map(lions_in) }
+}
+
+// The pencil's width and its tremor take the letters a little outside their line's box.
+fn expect_no_writing_on_lions(sheet: Mark) {
+  paint = lions_in(sheet).flat_map(blots_of)
+  for line in writings_in(sheet) {
+    box = line.line_box().grown(1.5)
+    if paint.any(blot => blot.touches(box)) { panic("under or on a lion: {line.text()}") }
+  }
 }
 
 // The enlargement stays in its outline, which nothing else enters.
@@ -277,4 +291,16 @@ test "a name keeps its round brackets in the title, the standings and the plan" 
   expect writings_in(sheet).map(line => line.text()).filter(text => text.starts_with("ann"))
     == ["ann (1).lion", "ann (1).lion: 3 poles", "ann (1).lion"]
   expect_tidy_page(sheet, 1640)
+}
+
+test "a lion hides no measurement, and no other lion's label" {
+  sheet = viewer.sheet_of(
+    each(
+      "repeat 2 \{ repeat 5 \{ leap 3 } wheel right }",
+      "leap, leap, leap 3, leap, step, wheel right, rear, leap 3, leap, leap, step, leap, step, "
+        + "wheel right, step, turn left, turn left, rear, wheel left, wheel left",
+    )
+  )
+
+  expect_no_writing_on_lions(sheet)
 }
