@@ -1,11 +1,12 @@
 import ./canvas { Point }
 import ./dance { PoleLimit }
-import ./model { FewPoles, Sample, gallery, moves_of, shortages, text_of }
-import ./paint { blots_of }
+import ./floor { Side }
+import ./model { Ending, FewPoles, Sample, gallery, moves_of, shortages, text_of }
+import ./paint { blots_of, expect_no_writing_on_lions }
 import ./performance { perform }
 import ./routine { parse }
 import ./scene { role_of }
-import ./viewer { Mark }
+import ./viewer { Mark, writings_in }
 
 fn sheet_of(text: Str) -> Text { draw_sheet(perform(parse(text))) }
 
@@ -86,10 +87,6 @@ fn reach_of(mark: Mark) -> List<Point> {
   if mark.tag.starts_with("<path ") { mark.points() } else { mark.children.flat_map(reach_of) }
 }
 
-fn writings_in(mark: Mark) -> List<Mark> {
-  if mark.is_writing() { [mark] } else { mark.children.flat_map(writings_in) }
-}
-
 // Other tests read a line of writing by its label, so its letters have to spell the same.
 fn expect_legible(line: Mark, sheet: Mark) {
   ids = line.tag.split_text("href='#")[1..].map(rest => copy rest.cut('\'').0)
@@ -106,16 +103,15 @@ fn expect_apart(boxes: [Box]) {
   for at, box in boxes { expect not boxes[..at].any(earlier => earlier.overlaps(box)) }
 }
 
-fn lions_in(mark: Mark) -> List<Mark> {
-  if mark.get("class") == "lion" { [mark] } else { mark.children.flat_map(lions_in) }
-}
-
-// The pencil's width and its tremor take the letters a little outside their line's box.
-fn expect_no_writing_on_lions(sheet: Mark) {
-  paint = lions_in(sheet).flat_map(blots_of)
-  for line in writings_in(sheet) {
-    box = line.line_box().grown(1.5)
-    if paint.any(blot => blot.touches(box)) { panic("under or on a lion: {line.text()}") }
+// Under a lion's label, the last thing painted is a clean patch, and nothing is painted over it.
+fn expect_readable_labels(stage: Mark) {
+  expect stage.writings().size == stage.groups("lion").size
+  marks = stage.children.filter(mark => not mark.is_writing())
+  for label in stage.writings() {
+    box = label.line_box()
+    top = marks.last_where(mark => blots_of(mark).any(blot => blot.touches(box))) else continue
+    patch = blots_of(top)[0].box
+    expect top.get("class") == "patch" and patch.joined(box) == patch
   }
 }
 
@@ -151,6 +147,10 @@ fn expect_tidy_page(sheet: Mark, height: F64) {
   }
 
   expect_apart(writings_in(sheet).map(line => line.line_box()))
+  expect_no_writing_on_lions(sheet)
+  for picture in [pictures[0]] + sheet.groups("enlargement").map(large => large.group("stretch")) {
+    expect_readable_labels(picture)
+  }
 
   // The margin is ruled off, and the pictures stay on their side.
   expect boxes[..pictures.size].all(box => box.right < 1256)
@@ -294,13 +294,27 @@ test "a name keeps its round brackets in the title, the standings and the plan" 
 }
 
 test "a lion hides no measurement, and no other lion's label" {
-  sheet = viewer.sheet_of(
+  expect_tidy(
     each(
       "repeat 2 \{ repeat 5 \{ leap 3 } wheel right }",
       "leap, leap, leap 3, leap, step, wheel right, rear, leap 3, leap, leap, step, leap, step, "
         + "wheel right, step, turn left, turn left, rear, wheel left, wheel left",
     )
   )
+}
 
-  expect_no_writing_on_lions(sheet)
+// A dance that comes round again has lions in front of its far rows, and of each other.
+data Circuit { sides: [(Stride, Few); 3], corner: Side, ending: Ending? }
+type Few = Int where 1 <= it <= 6
+
+test "a dance that comes round in front of itself is tidy" (circuit: Circuit) {
+  sides = circuit.sides.map(((stride, rounds)) => "repeat {rounds} \{ {stride.words} }")
+  expect_tidy("{sides.join(" wheel {circuit.corner.name} ")} {circuit.ending?.words else ""}")
+}
+
+test "a label can be read in the thick of a forest" {
+  row = "repeat 20 \{ leap 3 }"
+  expect_tidy(
+    "repeat 8 \{ {row} wheel left, leap 3, wheel left, {row} wheel right, leap 3, wheel right }"
+  )
 }

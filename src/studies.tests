@@ -5,7 +5,7 @@ import ./model {
 }
 import ./moments { instant_on }
 import ./moves { Move }
-import ./paint { blots_of }
+import ./paint { blots_of, expect_no_writing_on_lions }
 import ./performance { perform }
 import ./routine { parse }
 import ./scene { View, arcs_in, crossed_spot, narrow, plates_in, reads_as, role_of, views_fitting }
@@ -174,10 +174,13 @@ test "a refused wheel's cross is clear of the lion" {
 // The narrowest panel that a sheet has.
 const small_panel = Box { left: 0, top: 0, right: 272, bottom: 315 }
 
+// Every close-up comes through here, so this is also where its writing is checked.
 fn drawn(draw: fn(edit Canvas)) -> Mark {
   var canvas = Canvas.new()
   draw(edit canvas)
-  read_svg(canvas.svg(1, 1, ""))
+  study = read_svg(canvas.svg(1, 1, ""))
+  expect_no_writing_on_lions(study)
+  study
 }
 
 fn any_move() -> Text {

@@ -118,6 +118,10 @@ pub fn Mark.group(self, class: Str) -> Mark {
   only
 }
 
+pub fn writings_in(mark: Mark) -> List<Mark> {
+  if mark.is_writing() { [mark] } else { mark.children.flat_map(writings_in) }
+}
+
 // The points that a path goes through.
 pub fn Mark.points(self) -> List<Point> {
   @get("d").split_in(ascii_set("MLCAZ")).filter(part => not part.is_empty()).map(part => {
