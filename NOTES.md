@@ -25,6 +25,7 @@ None.
     `--poles`.
 15. `-o` never replaces a file that reads as a routine and isn't blank, whether or not the run reads it.
 16. If the head dances any leap or rear, the stage has a lion on a beat when it makes the boldest.
+17. No writing is under or on a lion, in any picture.
 
 ## Other rules
 - The same daring is the same number of leaps, number of different gaps and total length.
@@ -63,12 +64,16 @@ None.
   stage. That's the beats around its longest leap, and of equals, the boldest in all. The enlargement
   shows only those beats' poles, and a dashed line marks them on the whole dance.
 - A level strip moves to the top of the stage, and any other keeps its place and gives up a corner.
-  There's no enlargement unless it's at least 1.5 times as large, with room to measure any leap.
+  There's no enlargement unless it's at least 1.5 times as large, and any leap's gap is wide enough for
+  a figure. The figure may still be crowded out, even the longest leap's.
 - Whichever way the lion travels, both dancers' legs come out from beneath the cloth.
 - The tail dancer's hands grip the head dancer's sash, by its band or its loose ends, when he can
   reach it. Otherwise they grip the hem on the cloth's far side, and pull it to them. His arms keep
   their length.
-- Only the head's leaps are measured. A figure that has no room is left out.
+- Each lion on the stage has its label, on a patch of clean paper above its horn or a little to one
+  side. If there's no such place, the lion is left out, but never the one with the boldest move.
+- Only the head's leaps are measured. A measurement is left out whole if its figure has no place that's
+  clear of lions, other writing and the red cross.
 - On the plan, the opening pose counts as a landing, and turning or rearing doesn't. A pole with two
   landings or more is gold. The head's opening pole is boxed, and the tail's is ringed in blue.
 - The plan's key is at least a square of the paper above the page's bottom edge.

@@ -1,7 +1,7 @@
 // The dancers' bodies. Sizes are in centimetres, from the pole's plate, with the dancer facing
 // right.
 import ./canvas {
-  Canvas, Pen, Placement, Point, closed_curve, curve, direction, oval, point, polyline,
+  Box, Canvas, Pen, Placement, Point, closed_curve, curve, direction, oval, point, polyline,
 }
 import ./ink {
   amber, black, crimson, draw_band, draw_dot, draw_fur, gold, jade, outline, scarlet, white,
@@ -109,6 +109,12 @@ pub fn Pose.with_leg_lowered(self, radians: F64) -> Pose {
   }
 
   Pose { ..self, far_leg }
+}
+
+// The space that the dancer takes at `at`. A paw reaches 21 cm from its ankle.
+pub fn Pose.bounds(self, at: Point) -> Box {
+  joints = [@hip, @face][..] + [@arm, @near_leg, @far_leg].flat_map(limb => [limb.joint, limb.end])
+  Box.around((joints + @sash().ends.map(end => end[2])).map(p => at + p)).grown(21)
 }
 
 // The far arm is a little ahead of the near one, so that both can be seen.

@@ -33,8 +33,10 @@ fn Figure.mask(self) -> Point {
   @lead() + pose_for(:head, @head_stance).arm.end + point(30, -31)
 }
 
-// A clear place for a label.
-pub fn Figure.above_horn(self) -> Point { @on_page(@mask() + point(0, -76)) - point(0, 12) }
+// Where a label can go, so many centimetres in front of the middle of the lion's head.
+pub fn Figure.above_horn(self, ahead: F64) -> Point {
+  @on_page(@mask() + point(ahead, -76)) - point(0, 12)
+}
 
 fn Figure.on_page(self, p: Point) -> Point {
   @tail + point(if @is_mirrored() { -p.x } else { p.x }, p.y) * (@scale / 100)
@@ -47,15 +49,43 @@ pub fn Figure.bounds(self) -> Box {
   Box.around(corners.map(p => @on_page(p)))
 }
 
+// Boxes that together hold all of the lion's paint, and leave out the paper in its corners.
+pub fn Figure.spaces(self) -> List<Box> {
+  tail_pose = pose_for(:tail, @tail_stance)
+  cloth = @cloth()
+  var parts: List<Box> = [
+    tail_pose.bounds(point(0, 0)),
+    pose_under(cloth, @head_stance).bounds(@lead()),
+    Box.around([@mask() + point(-72, -79), @mask() + point(75, 83)]),
+    Box.around([cloth.rump, cloth.rump + point(-70, -74)]),  // the plume
+  ]
+
+  // The cloth is taken a quarter at a time, with its far hem both hanging and pulled.
+  edges = [cloth.line(-1), cloth.far_hem(), pulled_hem(cloth.far_hem(), cloth.hem_grip(tail_pose))]
+  for quarter in 0..4 {
+    points = edges.flat_map(edge => copy edge[4 * quarter..edge.size - 4 * (3 - quarter)])
+    parts.push(Box.around(points).grown(10))
+  }
+
+  parts.map(part => {
+    Box.around([@on_page(point(part.left, part.top)), @on_page(point(part.right, part.bottom))])
+  })
+}
+
+fn Figure.cloth(self) -> Cloth {
+  Cloth {
+    rump: pose_for(:tail, @tail_stance).hip + point(-12, -16),
+    neck: @mask() + point(-22, -25),
+  }
+}
+
 pub fn draw_lion(edit canvas: Canvas, figure: Figure) {
   tail_pose = pose_for(:tail, figure.tail_stance)
   (degrees, gape) = carriage(figure.head_stance)
-  cloth = Cloth { rump: tail_pose.hip + point(-12, -16), neck: figure.mask() + point(-22, -25) }
+  cloth = figure.cloth()
   head_pose = pose_under(cloth, figure.head_stance)
   on_sash = grip_sash(tail_pose, head_pose.sash(), figure.lead())
-
-  // Where the cloth doesn't climb, it would hide the tail dancer's hands unless he lowered them.
-  tail_arms = on_sash else grip_hem(tail_pose, max(gentle_climb - cloth.climb(), 0))
+  tail_arms = on_sash else cloth.hem_grip(tail_pose)
   placement = Placement {
     at: figure.tail,
     scale: figure.scale / 100,
@@ -89,6 +119,9 @@ const gentle_climb = 0.5
 
 fn Cloth.steepness(self) -> F64 { max(@climb() - gentle_climb, 0) }
 
+// Where the cloth doesn't climb, it would hide the tail dancer's hands unless he lowered them.
+fn Cloth.hem_grip(self, tail: Pose) -> Arms { grip_hem(tail, max(gentle_climb - @climb(), 0)) }
+
 // The cloth arches over the tail dancer's back, and sweeps up to the head. A steep one bows
 // backward, to leave room for the head dancer.
 fn Cloth.spine(self, along: F64) -> Point {
@@ -109,14 +142,17 @@ fn Cloth.at(self, along: F64, down: F64) -> Point {
 
 fn Cloth.line(self, down: F64) -> List<Point> { List.filled_by(17, n => @at(F64(n) / 16, down)) }
 
-// The far side of the cloth hangs lower, and shows behind the dancers. The tail dancer holds that
-// hem, since pulling the near one down would hide him.
-fn draw_lining(edit canvas: Canvas, cloth: Cloth, held_by: Arms?) {
-  hanging = List.filled_by(17, n => {
+// The far side of the cloth hangs lower, and shows behind the dancers.
+fn Cloth.far_hem(self) -> List<Point> {
+  List.filled_by(17, n => {
     along = F64(n) / 16
-    cloth.at(along, 1) + point(0, 30 * (along * pi).sin() + 8)
+    @at(along, 1) + point(0, 30 * (along * pi).sin() + 8)
   })
+}
 
+// The tail dancer holds the far hem, since pulling the near one down would hide him.
+fn draw_lining(edit canvas: Canvas, cloth: Cloth, held_by: Arms?) {
+  hanging = cloth.far_hem()
   hem = if held_by is some(arms) { pulled_hem(hanging, arms) } else { hanging }
   canvas.shape(closed_curve(cloth.line(0) + hem.reversed()), crimson, outline)
   if held_by is some(arms) { draw_creases(edit canvas, cloth, arms.far.end) }

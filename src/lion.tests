@@ -3,7 +3,7 @@ import ./floor { turned }
 import ./ink { crimson, jade, scarlet }
 import ./moments { distinct_instants }
 import ./moves { Dancer }
-import ./paint { is_inside }
+import ./paint { blots_of, is_inside }
 import ./performance { perform }
 import ./routine { parse }
 import ./studies { clear_view, spread_for_cross }
@@ -148,6 +148,19 @@ test "the cloth stays inside the lion's bounds, however it arches" {
     lion = drawn(figure)
     cloth = Box.around(lion.children[cloth_of(lion).0].points())
     expect figure.bounds().joined(cloth) == figure.bounds()
+  }
+}
+
+// Writing keeps out of these spaces, so this is why it's clear of a lion of any size.
+test "all of the lion's paint is inside its spaces" {
+  for figure in every_figure() {
+    spaces = figure.spaces()
+    for blot in blots_of(drawn(figure)) {
+      if spaces.any(space => space.joined(blot.box) == space) { continue }
+      for p in blot.line {
+        expect spaces.any(space => space.grown(-blot.reach).overlaps(Box.around([p])))
+      }
+    }
   }
 }
 

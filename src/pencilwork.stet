@@ -66,15 +66,19 @@ pub fn label_box(from: Point, to: Point, metres: F64) -> Box {
   text_box(label_for(metres), from.mix(to, 0.5), label_size)
 }
 
-// A line with an arrow at each end, and its length written on a patch that's been rubbed clean.
+// Rubs the paper clean for the writing that will take this space.
+pub fn draw_patch(edit canvas: Canvas, space: Box) {
+  canvas.fill(oval(space.center(), space.width() * 0.6, space.height() * 0.68), paper_color, 0.94)
+}
+
+// A line with an arrow at each end, and its length written on a patch.
 pub fn draw_measurement(edit canvas: Canvas, from: Point, to: Point, metres: F64, pen: Pen) {
   middle = from.mix(to, 0.5)
-  patch = label_box(from, to, metres)
   canvas.group("measurement", (edit inner) => {
     inner.stroke(polyline([from, to]), pen)
     draw_arrowhead(edit inner, from, middle, pen)
     draw_arrowhead(edit inner, to, middle, pen)
-    inner.fill(oval(middle, patch.width() * 0.6, patch.height() * 0.68), paper_color, 0.94)
+    draw_patch(edit inner, label_box(from, to, metres))
     write_centered(edit inner, label_for(metres), middle, label_size, Pen {
       ..pen,
       width: 1.5,

@@ -31,11 +31,17 @@ pub fn refused_bounds(camera: Camera, flight: Flight) -> Box {
     .grown(0.25 * camera.scale)
 }
 
+fn cross_reach(camera: Camera) -> F64 { max(0.13 * camera.scale, 7) }
+
+pub fn cross_box(camera: Camera, flight: Flight) -> Box {
+  Box.around([camera.top_of(flight.to)]).grown(cross_reach(camera))
+}
+
 pub fn draw_refused(edit canvas: Canvas, camera: Camera, flight: Flight) {
   canvas.group("refused", (edit inner) => {
     arc = List.filled_by(9, n => camera.along(flight, F64(n) / 8))
     inner.stroke(curve(arc), Pen { ..red_pen, dashes: "2 7" })
-    draw_cross(edit inner, camera.top_of(flight.to), max(0.13 * camera.scale, 7))
+    draw_cross(edit inner, camera.top_of(flight.to), cross_reach(camera))
   })
 }
 

@@ -103,15 +103,23 @@ fn expect_apart(boxes: [Box]) {
   for at, box in boxes { expect not boxes[..at].any(earlier => earlier.overlaps(box)) }
 }
 
-// Under a lion's label, the last thing painted is a clean patch, and nothing is painted over it.
+// Under a lion's label, the last thing painted is a clean patch. No pole, arc or cross is drawn
+// over a label or a measurement, though the dots that lead to the cross may be.
 fn expect_readable_labels(stage: Mark) {
   expect stage.writings().size == stage.groups("lion").size
-  marks = stage.children.filter(mark => not mark.is_writing())
+  marks = stage.children.filter(mark => not mark.is_writing() and mark.get("class") != "refused")
   for label in stage.writings() {
     box = label.line_box()
     top = marks.last_where(mark => blots_of(mark).any(blot => blot.touches(box))) else continue
     patch = blots_of(top)[0].box
     expect top.get("class") == "patch" and patch.joined(box) == patch
+  }
+
+  first = marks.find_where(mark => mark.get("class") == "measurement") else marks.size
+  expect not marks[first..].any(mark => mark.get("class") is "pole" | "arc")
+  for refused in stage.groups("refused") {
+    cross = blots_of(refused)[1].box
+    expect not writings_in(stage).any(line => line.line_box().overlaps(cross))
   }
 }
 

@@ -3,11 +3,11 @@ import ./canvas { Box, Canvas, Pen, Point, pencil, point }
 import ./flights { Camera, Flight, distinct_flights }
 import ./floor { Spot }
 import ./lettering { text_box, text_width, write_centered }
-import ./lion { draw_lion }
+import ./lion { Figure, draw_lion }
 import ./moments { Instant, boldest_apart, distinct_instants }
-import ./pencilwork { draw_arc, draw_measurement, draw_pole, label_box }
+import ./pencilwork { draw_arc, draw_measurement, draw_patch, draw_pole, label_box }
 import ./performance { Performance }
-import ./refused { draw_refused, refused_bounds, refused_flight }
+import ./refused { cross_box, draw_refused, refused_bounds, refused_flight }
 import ./score { gap_between }
 
 const pole_metres = 1.9
@@ -53,7 +53,7 @@ pub fn Staging.camera_in(self, frame: Box) -> Camera {
 // The parts of the page that the poles, the flights and the lions cover, and the lions' labels.
 pub fn Staging.spaces_taken(self, frame: Box) -> List<Box> {
   camera = @camera_in(frame)
-  lions = label_lions(@inked, camera, frame)
+  lions = @lions_in(frame)
   var spaces = @poles.map(spot => forest_bounds([spot], camera))
     + @flights.map(flight => forest_bounds([flight.from, flight.to], camera))
     + lions.map(lion => lion.instant.figure(camera).bounds().joined(lion.label))
@@ -70,9 +70,16 @@ pub fn draw_stage(edit canvas: Canvas, staging: Staging, frame: Box) {
   }
 
   flights = camera.visible_flights(staging.flights)
-  lions = label_lions(staging.inked, camera, frame)
-  measure_gaps(edit canvas, camera, flights, lions.map(lion => lion.label))
+  lions = staging.lions_in(frame)
   for flight in flights { draw_arc(edit canvas, camera, flight) }
+
+  // The writing's patches go over the pencil. What's painted after them, the writing keeps out of.
+  painted = lions.flat_map(lion => lion.body) + staging.crosses(camera)
+  measure_gaps(edit canvas, camera, flights, lions.map(lion => lion.label), painted)
+  for lion in lions {
+    canvas.group("patch", (edit inner) => draw_patch(edit inner, lion.label))
+  }
+
   for lion in lions.sorted_by(lion => -lion.instant.head.to.y) {
     draw_lion(edit canvas, lion.instant.figure(camera))
     write_centered(edit canvas, lion.text, lion.label.center(), beat_size, pencil)
@@ -81,24 +88,71 @@ pub fn draw_stage(edit canvas: Canvas, staging: Staging, frame: Box) {
   if staging.refused is some(flight) { draw_refused(edit canvas, camera, flight) }
 }
 
-// `label` is the space that `text` takes.
-data Lion { instant: Instant, text: Text, label: Box }
+// `label` is the space that `text` takes, and `body` is the spaces that the lion does.
+data Lion { instant: Instant, text: Text, label: Box, body: List<Box> }
 
-// Labels don't shrink with their lions. So one at the edge slides into the frame, and a lion is
-// left out if its label would crowd an earlier one's.
-fn label_lions(instants: [Instant], camera: Camera, frame: Box) -> List<Lion> {
+// Writing stays this many pixels from a lion or a cross.
+const clearance = 2.0
+
+// The space of the refused move's cross, if there is one.
+fn Staging.crosses(self, camera: Camera) -> List<Box> {
+  flight = @refused else return []
+  [cross_box(camera, flight).grown(clearance)]
+}
+
+// Labels don't shrink with their lions. So a lion is left out if there's no room for it and its
+// label, beside the earlier ones and theirs. The first always has room.
+fn Staging.lions_in(self, frame: Box) -> List<Lion> {
+  camera = @camera_in(frame)
   var lions = List<Lion>()
-  for instant in instants {
-    text = "beat {instant.beat}"
-    above = instant.figure(camera).above_horn()
-    half = text_width(text, beat_size) / 2
-    x = min(max(above.x, frame.left + half), frame.right - half)
-    label = text_box(text, point(x, above.y), beat_size)
-    is_crowded = lions.any(other => other.label.overlaps(label.grown(4)))
-    if not is_crowded { lions.push(Lion { instant, text, label }) }
+  for instant in @inked {
+    instants = lions.map(lion => lion.instant) + [instant]
+    if label_lions(instants, camera, @crosses(camera), frame) is some(labelled) { lions = labelled }
   }
 
   lions
+}
+
+// Returns none if any label has no clear place, or would crowd another.
+fn label_lions(instants: [Instant], camera: Camera, crosses: [Box], frame: Box) -> List<Lion>? {
+  bodies = instants.map(instant => instant.figure(camera).spaces().map(box => box.grown(clearance)))
+  var lions = List<Lion>()
+  for at, instant in instants {
+    text = "beat {instant.beat}"
+    below = bodies[at] + crosses
+    places = label_places(instant.figure(camera), text, frame).map(place => raised(place, below))
+    label = try places.first_where(place => not bodies.any(body => is_in_the_way(body, place)))
+    if lions.any(other => other.label.overlaps(label.grown(4))) { return none }
+    lions.push(Lion { instant, text, label, body: bodies[at] })
+  }
+
+  lions
+}
+
+// Above the horn, or else a little to either side. One at the edge slides into the frame.
+fn label_places(figure: Figure, text: Str, frame: Box) -> List<Box> {
+  half = text_width(text, beat_size) / 2
+  [0.0, 24.0, -24.0, 48.0, 72.0].map(ahead => {
+    above = figure.above_horn(ahead)
+    x = min(max(above.x, frame.left + half), frame.right - half)
+    text_box(text, point(x, above.y), beat_size)
+  })
+}
+
+// Moves up only as far as it must to clear all of `spaces`.
+fn raised(place: Box, spaces: [Box]) -> Box {
+  var label = place
+  for space in spaces.sorted_by(space => -space.top) {
+    if space.overlaps(label) {
+      label = Box { ..label, top: space.top - place.height(), bottom: space.top }
+    }
+  }
+
+  label
+}
+
+fn is_in_the_way(spaces: [Box], writing: Box) -> Bool {
+  spaces.any(space => space.overlaps(writing))
 }
 
 // Stands on whichever side shows the boldest lion better.
@@ -126,9 +180,16 @@ pub fn forest_bounds(poles: [Spot], camera: Camera) -> Box {
   Box.around(corners)
 }
 
-// Measures the head's leaps from shaft to shaft, near the floor. A figure that would crowd another,
-// or one of `labels`, moves up the poles or else is left out, as is one whose gap is too small.
-fn measure_gaps(edit canvas: Canvas, camera: Camera, flights: [Flight], take labels: List<Box>) {
+// Measures the head's leaps from shaft to shaft, near the floor. A figure that would crowd another
+// or one of `labels`, or be under what's `painted`, moves up the poles or else is left out, as is
+// one whose gap is too small.
+fn measure_gaps(
+  edit canvas: Canvas,
+  camera: Camera,
+  flights: [Flight],
+  take labels: List<Box>,
+  painted: [Box],
+) {
   var gaps = Set<(Spot, Spot)>()
   for flight in flights {
     gap = gap_between(flight.from, flight.to)
@@ -139,10 +200,10 @@ fn measure_gaps(edit canvas: Canvas, camera: Camera, flights: [Flight], take lab
       drop = point(0, metres_down * camera.scale)
       from = camera.top_of(flight.from) + drop
       to = camera.top_of(flight.to) + drop
-      label = label_box(from, to, flight.metres()).grown(12)
+      figure = label_box(from, to, flight.metres())
+      label = figure.grown(12)
       if (to - from).length() < label.width() / 2 { break }
-      if labels.any(other => other.overlaps(label)) { continue }
-
+      if is_in_the_way(labels, label) or is_in_the_way(painted, figure) { continue }
       labels.push(label)
       draw_measurement(edit canvas, from, to, flight.metres(), Pen { ..pencil, width: 1 })
       break

@@ -140,3 +140,10 @@ test "of equal moves, one is inked where the dancers are well apart on the page"
 
   expect inked_beats(sheet_of(routine).group("stage")).has(beat)
 }
+
+test "a label steps aside from another lion, so that its own lion can stay" {
+  routine = "leap, leap, leap 3, leap, step, wheel right, rear, leap 3, leap, leap, step, leap, "
+    + "step, wheel right, step, turn left, turn left, rear, wheel left, wheel left"
+  expect inked_beats(sheet_of(routine).group("stage")) == [3, 18]
+  expect_true_stage(moves_of(routine))
+}
