@@ -46,6 +46,19 @@ A move is impossible if it would:
 The margin circles leaps over poles. To beat a friend, match their leaps, their number of different
 gaps and their total length, on fewer poles.
 
+## The sheet
+
+The stage shows every pole and flight, with up to five lions. If the head dances any leap or rear, one
+of them is on a beat when it makes the boldest. No writing is under or on a lion, and each lion on the
+stage has a label with its beat. In the close-ups, neither dancer hides the other's face.
+
+Some things don't always fit:
+- A number without room is left out, even on the plan or in the enlargement. That goes for a
+  measurement, and for a pole's count of landings on a wide plan or from 100 up.
+- The margin cuts a count above 9,223,372,036,854,775,807 short, and ends it with `...`.
+- Long names, or those with letters that the pencil lacks, can look alike on a contest's sheet. The
+  printed standings give them in full.
+
 ## The poles that you have
 
 `--poles N` gives the dance N poles at most, counting the opening two. A move is then also impossible
@@ -121,8 +134,7 @@ sheet.
 **Proved,** from the routine's words as they were read, to the dance and its score:
 - The head starts two squares in front of the tail, and both face ahead.
 - The head dances the routine's moves in order, as if each repeat were written out. The tail performs
-  each of them on the next beat, including the last. A count above 9,223,372,036,854,775,807 is read as
-  its first 18 digits, which is still far more rounds than any dance reaches.
+  each of them on the next beat, including the last.
 - Each move takes a dancer where the table of words says.
 - Every landing has a pole, and every pole has had a landing.
 - At the end of every beat, the dancers are on different poles, at most 2.5 m apart.
@@ -154,14 +166,17 @@ The rest of a contest is only tested: that each routine gets the score or the me
 alone, the order within a tie and among those that are out, and the printed lines.
 
 **Partly proved:**
-- `-o` doesn't replace a routine. It's proved that a file that's there when `-o` looks is saved over
-  only after it's been read, and judged to hold no routine. That judgement is only tested, and so is
-  recognising the run's own files.
+- `-o` doesn't replace a routine. It's proved that if `-o` finds an ordinary file there, it saves over
+  it only after reading it, and judging that it holds no routine. That judgement is only tested, and so
+  is recognising the run's own files.
 - A lone routine that's too long writes only its message. It's proved that it gets no drawing, and the
   rest is only tested.
 - The lion is inked at its boldest beats. It's proved only that a longer leap ranks as bolder, with a
   rear between a leap of 2 and one of 3. Choosing the beats to ink or enlarge is only tested, and so
   is the rule that the stage inks the head's boldest leap or rear.
+
+A count above 9,223,372,036,854,775,807 is read as its first 18 digits, which is still far more rounds
+than any dance reaches. The proofs start from that count, so the cut is only tested.
 
 No proof covers reading text, writing it or drawing. The proofs are about runs that finish, so they
 don't rule out a crash or running out of memory.
@@ -177,9 +192,13 @@ dance, on about 70 fixed routines and on generated ones. They check that:
 - the margin has the true score and note, and only the refused move of the routine is red.
 - the pictures and all the writing stay on the page, no picture runs into another or into the margin,
   and no writing overlaps other writing.
+- no writing touches a lion's paint, and no pole, pencilled arc or cross is drawn over a lion's label.
+- the stage inks the head's boldest leap or rear.
 
 Other tests draw the lion in every figure that a routine can give it, and check that the legs come out
 from beneath the cloth, and that the tail dancer grips the sash or the hem without stretching his arms.
+Others draw the close-up of each pair of moves, and of each kind of refused move, and check that neither
+dancer hides the other's face, and that the writing and the cross are clear of the lion.
 
 Past 10,000 poles, the tests cover the thinning and the sizes of three files, and not
 where the marks are. The rest of the lion's looks, and the letters' shapes, were only checked by eye.

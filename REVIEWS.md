@@ -1,5 +1,8 @@
 # Reviews
 
+The bugs in these two reviews have since been fixed, but for the enlargement's missing figure. The owner
+kept that as a limit, and README.md gives it with the others.
+
 ## 2027-01-07, second review, at b7096e2
 
 I looked mostly at the sheet as it appears in a browser. Two small bugs, both in the drawing. The code
