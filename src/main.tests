@@ -43,6 +43,30 @@ test "the drawing is the routine's own sheet, and a refusal names its line" with
   })
 }
 
+test "a refusal's line is counted across comments and every kind of line end" with scenarios {
+  with_tool(() => {
+    text = "# warm up\rREAR\r\nLeap, 3 # bold\rturn left,, turn LEFT\rleap 3\r"
+    expect run_command("-o sheet.svg", input: text) == CommandResult {
+      exit_code: 1,
+      stderr: """
+        1 leap over 1 gap, 1.5 m in all, on 4 poles
+        poles: line 5: Beat 5: leap 3 would carry the head back over the tail, and turn the costume inside out.
+
+        """,
+    }
+  })
+}
+
+test "of two repeats, the one that's left open is reported" with scenarios {
+  with_tool(() => {
+    write_file("r.lion", "step\n  repeat 2 \{\n    leap, repeat 3 \{ rear }\n")
+    expect run_command("r.lion") == CommandResult {
+      exit_code: 2,
+      stderr: "poles: line 2, column 3: this `repeat` has no `}`\n",
+    }
+  })
+}
+
 test "a routine that can't be read gives no drawing, and exits with 2" with scenarios {
   with_tool(() => {
     expect run_command("x")
@@ -168,6 +192,17 @@ test "the drawing never replaces the routine" with scenarios {
   })
 }
 
+test "a file of comments alone is a routine, and is kept" with scenarios {
+  with_tool(() => {
+    write_file("ideas.lion", "# leap 3, some day\n")
+    expect run_command("ideas.lion -o sheet.svg")
+      == CommandResult { stderr: "no leaps, on 2 poles\n" }
+    expect run_command("-o ideas.lion", input: "leap\n")
+      == CommandResult { exit_code: 2, stderr: would_overwrite_message }
+    expect read_file("ideas.lion") == "# leap 3, some day\n"
+  })
+}
+
 test "the drawing doesn't replace a routine that came through a pipe" with scenarios {
   with_tool(() => {
     result = run_command("-o in", input: "leap, leap\n")
@@ -246,6 +281,21 @@ test "answers that tie for the fewest poles all win" with scenarios {
       3. forest.lion: 24 poles (the challenge)
       out. cy.lion: leaps 7, not 8; gaps 6, not 8; length 10.5 m, not 12.0 m
       winners: ann.lion, bo.lion
+      """)
+  })
+}
+
+test "a file that's named twice is entered twice, even the challenge's" with scenarios {
+  with_tool(() => {
+    challenge: (Str, Str) = ("c.lion", "step, leap\n")
+    answer: (Str, Str) = ("a.lion", "leap\n")
+    expect_standings([challenge, answer, challenge, answer], """
+      to beat: 1 leap over 1 gap, 1.0 m in all, on 5 poles
+      1. a.lion: 3 poles
+      1. a.lion: 3 poles
+      3. c.lion: 5 poles (the challenge)
+      3. c.lion: 5 poles
+      winners: a.lion, a.lion
       """)
   })
 }
@@ -391,6 +441,13 @@ test "the first fault stops a contest, with no standings and no sheet" with scen
   })
 }
 
+test "a challenge needs a leap, whatever else it dares" with scenarios {
+  with_tool(() => {
+    expect run_contest([("timid.lion", "step, rear, wheel left\n"), ("a.lion", "leap\n")])
+      == CommandResult { exit_code: 2, stderr: "poles: timid.lion: a challenge needs a leap\n" }
+  })
+}
+
 const would_overwrite_message: Str = "poles: the drawing would overwrite the routine\n"
 
 test "an answer isn't taken for the sheet when the sheet's name is forgotten" with scenarios {
@@ -438,7 +495,9 @@ test "any run replaces an old sheet, a blank file or one with a mistake" with sc
 
 test "a contest whose sheet can't be saved has no standings, and exits with 3" with scenarios {
   with_tool(() => {
-    result = run_command("--against in in -o nowhere/out.svg")
+    write_file("c.lion", "step, leap\n")
+    write_file("a.lion", "leap\n")
+    result = run_command("--against {each("in in", "c.lion a.lion")} -o nowhere/out.svg")
     expect result.exit_code == 3 and result.stdout == ""
     expect result.stderr.starts_with("poles: the drawing wasn't written: ")
   })
@@ -473,6 +532,12 @@ test "the lion dances until its poles run out" with scenarios {
         2,
         "no leaps, on 2 poles",
         "line 1: Beat 3: step would need more than 2 poles.",
+      ),
+      (
+        "step, turn left, turn left, step, step\n",
+        4,
+        "no leaps, on 4 poles",
+        "line 1: Beat 5: step would need more than 4 poles.",
       ),
       (
         "leap 3, leap 4\n",
