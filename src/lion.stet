@@ -42,15 +42,18 @@ fn Figure.on_page(self, p: Point) -> Point {
   @tail + point(if @is_mirrored() { -p.x } else { p.x }, p.y) * (@scale / 100)
 }
 
-pub fn Figure.bounds(self) -> Box {
+// One box for the whole lion, for framing a picture and for spacing lions apart. It's quick to
+// find, but a paw may stick out of it, so writing keeps clear of `paint_boxes` instead.
+pub fn Figure.rough_bounds(self) -> Box {
   mask = @mask()
   rear = -115.0  // The plume reaches nearly as far back as a kicking leg does.
   corners = [point(rear, 5), point(rear, -185), mask + point(75, -80), @lead() + point(0, 5)]
   Box.around(corners.map(p => @on_page(p)))
 }
 
-// Boxes that together hold all of the lion's paint, and leave out the paper in its corners.
-pub fn Figure.spaces(self) -> List<Box> {
+// Boxes that together hold all of the lion's paint, for keeping writing off it. They leave out the
+// paper in its corners, so that writing can still come close.
+pub fn Figure.paint_boxes(self) -> List<Box> {
   tail_pose = pose_for(:tail, @tail_stance)
   cloth = @cloth()
   var parts: List<Box> = [

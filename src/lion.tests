@@ -28,8 +28,8 @@ test "the lion has two dancers and one head, however they stand" {
 
 test "a lion that faces left is the mirror image of one that faces right" {
   figure = figure_with(point(150, -20))
-  right = figure.bounds()
-  expect Figure { ..figure, head: point(-150, -20) }.bounds()
+  right = figure.rough_bounds()
+  expect Figure { ..figure, head: point(-150, -20) }.rough_bounds()
     == Box { ..right, left: -right.right, right: -right.left }
 }
 
@@ -143,22 +143,22 @@ test "whichever way the lion travels, its legs come out from beneath the cloth" 
   }
 }
 
-test "the cloth stays inside the lion's bounds, however it arches" {
+test "the cloth stays inside the lion's rough bounds, however it arches" {
   for figure in every_figure() {
     lion = drawn(figure)
     cloth = Box.around(lion.children[cloth_of(lion).0].points())
-    expect figure.bounds().joined(cloth) == figure.bounds()
+    expect figure.rough_bounds().joined(cloth) == figure.rough_bounds()
   }
 }
 
-// Writing keeps out of these spaces, so this is why it's clear of a lion of any size.
-test "all of the lion's paint is inside its spaces" {
+// Writing keeps out of these boxes, so this is why it's clear of a lion of any size.
+test "all of the lion's paint is inside its paint boxes" {
   for figure in every_figure() {
-    spaces = figure.spaces()
+    boxes = figure.paint_boxes()
     for blot in blots_of(drawn(figure)) {
-      if spaces.any(space => space.joined(blot.box) == space) { continue }
+      if boxes.any(box => box.joined(blot.box) == box) { continue }
       for p in blot.line {
-        expect spaces.any(space => space.grown(-blot.reach).overlaps(Box.around([p])))
+        expect boxes.any(box => box.grown(-blot.reach).overlaps(Box.around([p])))
       }
     }
   }

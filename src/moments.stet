@@ -95,8 +95,8 @@ pub fn boldest_apart(instants: [Instant], camera: Camera, spacing: F64) -> List<
 
       if not may_repeat and chosen.any(other => other.head.move == instant.head.move) { continue }
 
-      room = instant.figure(camera).bounds().grown(spacing)
-      is_crowded = chosen.any(other => other.figure(camera).bounds().overlaps(room))
+      room = instant.figure(camera).rough_bounds().grown(spacing)
+      is_crowded = chosen.any(other => other.figure(camera).rough_bounds().overlaps(room))
       if not is_crowded { chosen.push(instant) }
     }
   }

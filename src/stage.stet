@@ -42,7 +42,7 @@ pub fn stage(poles: [Spot], flights: [Flight], instants: [Instant], view: Camera
   forest = forest_bounds(poles, view)
   inked = boldest_apart(instants, view, forest.width() / 10 - 1)
   var bounds = forest
-  for instant in inked { bounds = bounds.joined(instant.figure(view).bounds()) }
+  for instant in inked { bounds = bounds.joined(instant.figure(view).rough_bounds()) }
   Staging { poles, flights, inked, refused: none, view, bounds }
 }
 
@@ -56,7 +56,7 @@ pub fn Staging.spaces_taken(self, frame: Box) -> List<Box> {
   lions = @lions_in(frame)
   var spaces = @poles.map(spot => forest_bounds([spot], camera))
     + @flights.map(flight => forest_bounds([flight.from, flight.to], camera))
-    + lions.map(lion => lion.instant.figure(camera).bounds().joined(lion.label))
+    + lions.map(lion => lion.instant.figure(camera).rough_bounds().joined(lion.label))
   if @refused is some(flight) { spaces.push(refused_bounds(camera, flight)) }
   spaces
 }
@@ -115,7 +115,8 @@ fn Staging.lions_in(self, frame: Box) -> List<Lion> {
 
 // Returns none if any label has no clear place, or would crowd another.
 fn label_lions(instants: [Instant], camera: Camera, crosses: [Box], frame: Box) -> List<Lion>? {
-  bodies = instants.map(instant => instant.figure(camera).spaces().map(box => box.grown(clearance)))
+  bodies =
+    instants.map(instant => instant.figure(camera).paint_boxes().map(box => box.grown(clearance)))
   var lions = List<Lion>()
   for at, instant in instants {
     text = "beat {instant.beat}"

@@ -110,7 +110,7 @@ fn set_scene(
   panel: Box,
 ) -> Camera {
   spots = Set.of([instant.head.from, instant.head.to, instant.tail.from, instant.tail.to]).keys()
-  var scene = instant.figure(view).bounds()
+  var scene = instant.figure(view).rough_bounds()
   if also is some(extra) { scene = scene.joined(extra) }
   for spot in spots {
     top = view.top_of(spot)
