@@ -46,6 +46,8 @@ pub fn Box.overlaps(self, other: Box) -> Bool {
   @left < other.right and other.left < @right and @top < other.bottom and other.top < @bottom
 }
 
+pub fn Box.overlaps_any(self, others: [Box]) -> Bool { others.any(other => @overlaps(other)) }
+
 pub fn Box.path(self) -> Text {
   corners = [point(@left, @top), point(@right, @top), point(@right, @bottom), point(@left, @bottom)]
   polyline(corners) + "Z"

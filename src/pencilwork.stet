@@ -57,13 +57,13 @@ pub fn draw_arc(edit canvas: Canvas, camera: Camera, flight: Flight) {
   })
 }
 
-const label_size = 13.0
+const number_size = 13.0
 
-fn label_for(metres: F64) -> Text { "{metres.to_fixed(1)} m" }
+fn number_text(metres: F64) -> Text { "{metres.to_fixed(1)} m" }
 
-// The space that a measurement's figure takes.
-pub fn label_box(from: Point, to: Point, metres: F64) -> Box {
-  text_box(label_for(metres), from.mix(to, 0.5), label_size)
+// The space that a measurement's number takes.
+pub fn number_box(from: Point, to: Point, metres: F64) -> Box {
+  text_box(number_text(metres), from.mix(to, 0.5), number_size)
 }
 
 // Rubs the paper clean for the writing that will take this space.
@@ -78,8 +78,8 @@ pub fn draw_measurement(edit canvas: Canvas, from: Point, to: Point, metres: F64
     inner.stroke(polyline([from, to]), pen)
     draw_arrowhead(edit inner, from, middle, pen)
     draw_arrowhead(edit inner, to, middle, pen)
-    draw_patch(edit inner, label_box(from, to, metres))
-    write_centered(edit inner, label_for(metres), middle, label_size, Pen {
+    draw_patch(edit inner, number_box(from, to, metres))
+    write_centered(edit inner, number_text(metres), middle, number_size, Pen {
       ..pen,
       width: 1.5,
       opacity: 1,
