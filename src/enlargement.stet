@@ -2,11 +2,10 @@
 // left.
 import ./canvas { Box, Canvas, Pen, pencil, point }
 import ./dance { Dance }
-import ./flights { Camera }
 import ./lettering { write_centered }
-import ./moments { Instant }
 import ./performance { Performance }
-import ./stage { Staging, draw_stage, forest_bounds, stage, stage_whole }
+import ./stage { draw_stage }
+import ./staging { Staging, forest_bounds, stage_stretch, stage_whole }
 import ./stretch { boldest_stretch }
 
 // At this scale any leap has room for its measurement, even one that goes away from the viewer.
@@ -79,13 +78,6 @@ fn room_in_corner(whole: Staging, frame: Box) -> Layout {
   })
 
   Layout { whole: frame, room: squares.max_by(room => room.width()) else panic("there are four") }
-}
-
-// Just the poles and the flights of these beats.
-fn stage_stretch(instants: [Instant], view: Camera) -> Staging {
-  flights = Set.of(instants.flat_map(instant => [instant.head, instant.tail])).keys()
-  poles = Set.of(flights.flat_map(flight => [flight.from, flight.to])).keys()
-  stage(poles, flights.filter(flight => flight.from != flight.to), instants, view)
 }
 
 fn picture_in(room: Box) -> Box {

@@ -1,3 +1,4 @@
+import ./canvas { Point, point }
 import ./dance { PoleLimit }
 import ./model { FewPoles, Sample, Tracks, gallery, model, moves_of, shortages }
 import ./moves { Move }
