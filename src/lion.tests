@@ -7,7 +7,7 @@ import ./paint { blots_of, is_inside }
 import ./performance { perform }
 import ./routine { parse }
 import ./studies { clear_view, spread_for_cross }
-import ./viewer { Axes, Mark, read_svg, sheet_of }
+import ./viewer { Axes, Mark, drawing_of, groups_in, sheet_of }
 
 fn figure_with(head: Point) -> Figure {
   Figure {
@@ -19,11 +19,13 @@ fn figure_with(head: Point) -> Figure {
   }
 }
 
+fn drawn(figure: Figure) -> Mark {
+  drawing_of((edit canvas) => draw_lion(edit canvas, figure)).group("lion")
+}
+
 test "the lion has two dancers and one head, however they stand" {
-  var canvas = Canvas.new()
-  draw_lion(edit canvas, figure_with(each(point(250, -50), point(-100, 0), point(0, 0))))
-  svg = canvas.svg(1, 1, "")
-  expect svg.count("class='athlete'") == 2 and svg.count("class='lion-head'") == 1
+  lion = drawn(figure_with(each(point(250, -50), point(-100, 0), point(0, 0))))
+  expect groups_in(lion, "athlete").size == 2 and groups_in(lion, "lion-head").size == 1
 }
 
 test "a lion that faces left is the mirror image of one that faces right" {
@@ -114,12 +116,6 @@ fn every_figure() -> List<Figure> {
   }
 
   figures.values()
-}
-
-fn drawn(figure: Figure) -> Mark {
-  var canvas = Canvas.new()
-  draw_lion(edit canvas, figure)
-  read_svg(canvas.svg(1, 1, "")).group("lion")
 }
 
 fn distance_to(line: [Point], p: Point) -> F64 {

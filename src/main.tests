@@ -4,7 +4,7 @@ import server/scenarios { CommandResult, read_file, run_command, write_file }
 import ./model { FewPoles, Sample, is_too_long, model, text_of }
 import ./moves { Move }
 import ./scene { plates_in }
-import ./viewer { read_svg }
+import ./viewer { read_svg, texts_in }
 
 fn with_tool(scene: fn()) {
   scenarios.run(main, autostart: false, files: [("in", "leap, leap\n")], scene)
@@ -510,7 +510,7 @@ test "a contest's sheet is the study of the first in the standings" with scenari
     expect svg.contains(
       "<title>bo: 8 leaps over 8 different gaps, 12.0 m in all, on 11 poles</title>"
     )
-    expect svg.contains("aria-label='13 poles saved'")
+    expect texts_in(read_svg(svg)).has("13 poles saved")
 
     // Its stage is the one that it has alone, and not that of another routine with the same score.
     plates = [svg, run_command("bo").stdout].map(text => plates_in(read_svg(text).group("stage")))

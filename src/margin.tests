@@ -4,50 +4,38 @@ import ./model { Sample, Tracks, gallery, metres_between, model, shortages }
 import ./moves { Move }
 import ./performance { perform }
 import ./routine { parse }
-import ./viewer { Mark, is_red, sheet_for, sheet_of }
+import ./viewer { Mark, is_red, sheet_for, sheet_of, texts_in }
 
-fn margin_of(text: Str) -> Text {
-  var canvas = Canvas.new()
-  draw_margin(edit canvas, perform(parse(text)))
-  canvas.svg(1, 1, "")
-}
+fn margin_of(routine: Str) -> Mark { sheet_of(routine).group("margin") }
 
-// All the writing, joined by spaces.
-fn writing_on(svg: Str) -> Text {
-  svg.split_text("aria-label='").list()[1..].map(rest => rest.cut('\'').0).join(" ")
-}
-
-fn strokes_in(svg: Str, class: Str) -> Int {
-  rest = svg.cut_text("class='{class}'").1 else panic("there's no {class}")
-  rest.cut_text("</g>").0.count("<path")
-}
+fn prose_of(margin: Mark) -> Text { texts_in(margin).join(" ") }
 
 test "the margin has the routine, the tally, the score and a challenge" {
-  svg = margin_of("repeat 3 \{ leap 3 rear }")
-  expect writing_on(svg)
+  margin = margin_of("repeat 3 \{ leap 3 rear }")
+  expect prose_of(margin)
     == "the routine repeat 3 \{ leap 3, rear } leaps: 3 poles: 8 3 leaps 8 poles "
       + "your turn Can you fit the same 3 leaps over 3 different gaps, 4.5 m in all, "
       + "onto fewer than 8 poles?"
-  expect strokes_in(svg, "tally-leaps") == 3 and strokes_in(svg, "tally-poles") == 8
+  expect margin.group("tally-leaps").paths().size == 3
+    and margin.group("tally-poles").paths().size == 8
 }
 
 test "a note takes the challenge's place after an impossible move" {
-  expect writing_on(margin_of("leap 4")).ends_with(
+  expect prose_of(margin_of("leap 4")).ends_with(
     "0 leaps 2 poles the dance stops here "
       + "Beat 1: leap 4 would put the dancers 3.0 m apart, and the costume allows 2.5 m."
   )
 }
 
 test "a tally that runs out of room says how many are left" {
-  svg = margin_of("repeat 57 \{ leap }")
-  expect strokes_in(svg, "tally-leaps") == 50
-  expect writing_on(svg).contains("leaps: 57 and 7 more poles: 59 and 9 more")
+  margin = margin_of("repeat 57 \{ leap }")
+  expect margin.group("tally-leaps").paths().size == 50
+  expect prose_of(margin).contains("leaps: 57 and 7 more poles: 59 and 9 more")
 }
 
 test "a long routine is cut short, but its refused move is always shown" {
-  expect writing_on(margin_of("rear\n".repeat(40)))
-    .contains("routine {"rear ".repeat(15)}... leaps")
-  expect writing_on(margin_of("rear\n".repeat(40) + "leap 7\nstep"))
+  expect prose_of(margin_of("rear\n".repeat(40))).contains("routine {"rear ".repeat(15)}... leaps")
+  expect prose_of(margin_of("rear\n".repeat(40) + "leap 7\nstep"))
     .contains("routine ... {"rear ".repeat(14)}leap 7 ... leaps")
 }
 
@@ -59,7 +47,7 @@ fn listing_in(margin: Mark) -> List<Text> {
   writings[1..end].map(word => if is_red(word) { "*{word.text()}*" } else { word.text() })
 }
 
-fn listing_of(routine: Str) -> Text { listing_in(sheet_of(routine).group("margin")).join(" ") }
+fn listing_of(routine: Str) -> Text { listing_in(margin_of(routine)).join(" ") }
 
 test "of moves that read alike, only the refused one is red" {
   expect listing_of("leap 3 rear") == "leap 3, rear"
@@ -81,7 +69,7 @@ test "a count of any length is danced, and copied out whole or visibly cut short
   text = "repeat {"0".repeat(zeros)}{count} \{ leap, turn left }"
   expect perform(parse(text)).mishap?.beat == if count is "1" | "2" { none } else { 5 }
 
-  shown = writing_on(margin_of(text)).words().list()[3]
+  shown = prose_of(margin_of(text)).words().list()[3]
   if shown.strip_suffix("...") is some(start) {
     expect count.starts_with(start) and 0 < start.size < count.size and count.to_int() is none
   } else {

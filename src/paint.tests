@@ -1,7 +1,7 @@
 // Follows each path round its curves, so that tests can ask what the paint covers.
 import math { pi }
 import ./canvas { Box, Point, direction, point }
-import ./viewer { Axes, Mark, writings_in }
+import ./viewer { Axes, Mark, groups_in, writings_in }
 
 // One unbroken line on the page. `reach` is half its pen's width, and `box` allows for that.
 pub data Blot { line: List<Point>, reach: F64, is_filled: Bool, box: Box }
@@ -33,13 +33,9 @@ pub fn is_inside(p: Point, shape: [Point]) -> Bool {
   crossings % 2 == 1
 }
 
-fn lions_in(mark: Mark) -> List<Mark> {
-  if mark.get("class") == "lion" { [mark] } else { mark.children.flat_map(lions_in) }
-}
-
 // The pencil's width and its tremor take the letters a little outside their line's box.
 pub fn expect_no_writing_on_lions(sheet: Mark) {
-  paint = lions_in(sheet).flat_map(blots_of)
+  paint = groups_in(sheet, "lion").flat_map(blots_of)
   for line in writings_in(sheet) {
     box = line.line_box().grown(1.5)
     if paint.any(blot => blot.touches(box)) { panic("under or on a lion: {line.text()}") }

@@ -1,71 +1,54 @@
 import ./canvas { Point }
 import ./dance { PoleLimit }
 import ./floor { Side }
-import ./model { Ending, FewPoles, Sample, gallery, moves_of, shortages, text_of }
+import ./model { Ending, FewPoles, Phrase, Sample, gallery, moves_of, shortages, text_of }
 import ./paint { blots_of, expect_no_writing_on_lions }
 import ./performance { perform }
 import ./routine { parse }
 import ./scene { role_of }
-import ./viewer { Mark, writings_in }
-
-fn sheet_of(text: Str) -> Text { draw_sheet(perform(parse(text))) }
-
-// The marks from the start of one of the page's groups to the start of the next.
-fn part_of(svg: Str, class: Str, next_class: Str) -> Text {
-  rest = svg.cut_text("class='{class}'").1 else panic("there's no {class}")
-  rest.cut_text("class='{next_class}'").0
-}
+import ./viewer { Mark, contest_sheet_of, groups_in, sheet_of, texts_in, writings_in }
 
 test "the stage has each pole, each flight and each measured gap" {
-  stage = part_of(sheet_of("leap 3, step, rear"), "stage", "studies")
-  expect stage.count("class='pole'") == 6
-  expect stage.count("class='arc'") == 4
-  expect stage.count("class='lion'") == 1
-  expect stage.count("aria-label='1.5 m'") == 1
+  stage = sheet_of("leap 3, step, rear").group("stage")
+  expect groups_in(stage, "pole").size == 6
+  expect groups_in(stage, "arc").size == 4
+  expect groups_in(stage, "lion").size == 1
+  expect texts_in(stage).count(text => text == "1.5 m") == 1
 }
 
 test "an impossible move is crossed out, and raises no pole" {
-  svg = sheet_of("leap, leap {each(4, 4_294_967_295)}, leap")
-  stage = part_of(svg, "stage", "studies")
-  expect stage.count("class='refused'") == 1 and stage.count("class='pole'") == 3
-  expect part_of(svg, "studies", "plan").contains("aria-label='both dancers hold their poles'")
+  sheet = sheet_of("leap, leap {each(4, 4_294_967_295)}, leap")
+  stage = sheet.group("stage")
+  expect groups_in(stage, "refused").size == 1 and groups_in(stage, "pole").size == 3
+  expect texts_in(sheet.group("studies")).has("both dancers hold their poles")
 }
 
 test "the stop's study gives the true length of a leap that's drawn shorter" {
-  expect part_of(sheet_of("leap 98"), "studies", "plan").contains("aria-label='50.0 m'")
+  expect texts_in(sheet_of("leap 98").group("studies")).has("50.0 m")
 }
 
-table Spoken  | words: Str {
-  step        | "step"
-  short_leap  | "leap 2"
-  long_leap   | "leap 3"
-  side_leap   | "turn right leap 4 turn left"
-  turn        | "turn left"
-  wheel_left  | "wheel left"
-  wheel_right | "wheel right"
-  rear        | "rear"
-}
-
-test "any routine's sheet shows as many poles as it scores" (spoken: List<Spoken>) {
-  performance = perform(parse(spoken.map(word => word.words).join(" ")))
-  svg = draw_sheet(performance)
-  stage = part_of(svg, "stage", "studies")
+test "any routine's sheet shows as many poles as it scores" (phrases: List<Phrase>) {
+  routine = phrases.map(phrase => phrase.words).join(" ")
+  performance = perform(parse(routine))
+  sheet = sheet_of(routine)
+  stage = sheet.group("stage")
   poles = performance.dance.poles.size
-  expect stage.count("class='pole'") == poles
-  expect part_of(svg, "plan", "margin").count("class='pole'") == poles
-  expect part_of(svg, "score", "note").contains("aria-label='{poles.with_commas()} poles'")
-  expect stage.contains("class='lion'")
-  expect stage.contains("class='refused'") == (performance.mishap is not none)
-  expect svg.contains("class='note'") == (performance.mishap is not none)
+  expect groups_in(stage, "pole").size == poles
+  expect groups_in(sheet.group("plan"), "pole").size == poles
+  expect texts_in(sheet.group("margin").group("score")).has("{poles.with_commas()} poles")
+  expect not groups_in(stage, "lion").is_empty()
+  expect groups_in(stage, "refused").is_empty() == (performance.mishap is none)
+  expect groups_in(sheet, "note").is_empty() == (performance.mishap is none)
 }
 
 test "a score in the thousands is written with a comma" {
-  expect part_of(sheet_of("repeat 499 \{ leap 3 }"), "score", "note").contains("'1,000 poles'")
+  score = sheet_of("repeat 499 \{ leap 3 }").group("margin").group("score")
+  expect texts_in(score).has("1,000 poles")
 }
 
 test "poles less than a pixel apart are all on the plan" {
-  svg = sheet_of("repeat 69 \{ turn right, leap 4, turn left } step")
-  expect part_of(svg, "plan", "margin").count("class='pole'") == 142
+  plan = sheet_of("repeat 69 \{ turn right, leap 4, turn left } step").group("plan")
+  expect groups_in(plan, "pole").size == 142
 }
 
 // The points that a part of the sheet reaches. A lion's are its two ends, its horn and its feet.
@@ -134,7 +117,7 @@ fn expect_own_room(enlargement: Mark, stage: Mark, others: [Box]) {
 }
 
 fn expect_tidy(routine: Str, poles: PoleLimit? = none) {
-  expect_tidy_page(viewer.sheet_of(routine, poles), 1220)
+  expect_tidy_page(sheet_of(routine, poles), 1220)
 }
 
 fn expect_tidy_page(sheet: Mark, height: F64) {
@@ -201,7 +184,7 @@ test "long dances, long lines and huge numbers stay on the page" {
 }
 
 test "the key gives the head the solid line, and the tail the dashed one" {
-  sheet = viewer.sheet_of("")
+  sheet = sheet_of("")
   for (role, words) in [(Role.head, "the head"), (Role.tail, "the tail, a beat later")] {
     label = try sheet.writings().first_where(line => line.text() == words)
     beside = sheet.paths()
@@ -211,7 +194,7 @@ test "the key gives the head the solid line, and the tail the dashed one" {
 }
 
 test "the plan's key is a square or more above the page's bottom edge" {
-  sheet = viewer.sheet_of("leap")
+  sheet = sheet_of("leap")
   key = Box.around(reach_of(sheet.group("plan").group("opening-key")))
   expect sheet.get("height").to_float() is some(height) and key.bottom + 20 <= height
 }
@@ -283,7 +266,7 @@ test "a contest's sheet is tidy, whatever the names" (
   leaps = "leap 3\n{text_of(Sample { ..sample, ending: none }.moves())}"
   routines =
     List.filled_by(10, n => (names[n % 3].repeat(n + 1) + "w", with_steps(steps[n % 3], leaps)))
-  expect_tidy_page(viewer.contest_sheet_of(routines), 1640)
+  expect_tidy_page(contest_sheet_of(routines), 1640)
 }
 
 test "a contest's sheet is tidy with the widest names, and with long dances" {
@@ -291,12 +274,12 @@ test "a contest's sheet is tidy with the widest names, and with long dances" {
   leaps = each("leap", "repeat 500 \{ leap 3 }", "turn left, repeat 40 \{ leap 4 }")
   best = each(0, 1)
   routines = List.filled_by(12, n => (name, with_steps(if n == best { 0 } else { 9 }, leaps)))
-  expect_tidy_page(viewer.contest_sheet_of(routines), 1640)
+  expect_tidy_page(contest_sheet_of(routines), 1640)
 }
 
 test "a name keeps its round brackets in the title, the standings and the plan" {
-  sheet = viewer.contest_sheet_of([("c.lion", "step, leap"), ("ann (1).lion", "leap")])
-  expect writings_in(sheet).map(line => line.text()).filter(text => text.starts_with("ann"))
+  sheet = contest_sheet_of([("c.lion", "step, leap"), ("ann (1).lion", "leap")])
+  expect texts_in(sheet).filter(text => text.starts_with("ann"))
     == ["ann (1).lion", "ann (1).lion: 3 poles", "ann (1).lion"]
   expect_tidy_page(sheet, 1640)
 }

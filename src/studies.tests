@@ -9,7 +9,7 @@ import ./paint { blots_of, expect_no_writing_on_lions }
 import ./performance { perform }
 import ./routine { parse }
 import ./scene { View, arcs_in, crossed_spot, narrow, plates_in, reads_as, role_of, views_fitting }
-import ./viewer { Mark, is_red, read_svg, sheet_for, sheet_of }
+import ./viewer { Mark, drawing_of, is_red, sheet_for, sheet_of }
 
 fn studied_beats(text: Str) -> List<Int> {
   boldest_of_each_kind(distinct_instants(perform(parse(text)).dance), 3)
@@ -176,9 +176,7 @@ const small_panel = Box { left: 0, top: 0, right: 272, bottom: 315 }
 
 // Every close-up comes through here, so this is also where its writing is checked.
 fn drawn(draw: fn(edit Canvas)) -> Mark {
-  var canvas = Canvas.new()
-  draw(edit canvas)
-  study = read_svg(canvas.svg(1, 1, ""))
+  study = drawing_of(draw)
   expect_no_writing_on_lions(study)
   study
 }

@@ -1,6 +1,6 @@
 // Reads a sheet back as a viewer does, so that tests can ask where each mark is on the page.
 import ./attempt { attempt, outcome_of }
-import ./canvas { Box, Point, direction, point }
+import ./canvas { Box, Canvas, Point, direction, point }
 import ./contest { Entry, judge }
 import ./dance { PoleLimit }
 import ./lettering { text_width }
@@ -33,6 +33,13 @@ pub fn contest_sheet_of(routines: [(Text, Text)]) -> Mark {
   contest = judge(routines[0].0, challenge.score, answers)
   leader = attempt(routines[contest.standings[0].position].1)
   read_svg(draw_contest_sheet(contest, challenge, leader))
+}
+
+// For a part of a sheet that's drawn by itself.
+pub fn drawing_of(draw: fn(edit Canvas)) -> Mark {
+  var canvas = Canvas.new()
+  draw(edit canvas)
+  read_svg(canvas.svg(1, 1, ""))
 }
 
 pub fn read_svg(svg: Str) -> Mark {
@@ -118,9 +125,17 @@ pub fn Mark.group(self, class: Str) -> Mark {
   only
 }
 
+// These three look at all that's in a mark, however deep.
+pub fn groups_in(mark: Mark, class: Str) -> List<Mark> {
+  inner = mark.children.flat_map(child => groups_in(child, class))
+  if mark.get("class") == class { [mark] + inner } else { inner }
+}
+
 pub fn writings_in(mark: Mark) -> List<Mark> {
   if mark.is_writing() { [mark] } else { mark.children.flat_map(writings_in) }
 }
+
+pub fn texts_in(mark: Mark) -> List<Text> { writings_in(mark).map(line => line.text()) }
 
 // The points that a path goes through.
 pub fn Mark.points(self) -> List<Point> {
