@@ -1,12 +1,6 @@
-import ./canvas { Point }
-import ./model { Sample, gallery, model, moves_of, text_of }
-import ./scene { arcs_in, narrow, plates_in, views_fitting }
+import ./model { Sample, gallery, head_leaps, model, moves_of, text_of }
+import ./scene { expect_true_scene, inked_beats, narrow, oblique, plates_in, views_fitting }
 import ./viewer { Mark, sheet_for, sheet_of }
-
-const oblique: List<(Point, Point)> = [
-  (point(1, 0), point(0.58, -0.36)),
-  (point(1, 0), point(-0.58, -0.36)),
-]
 
 fn beats_in(enlargement: Mark) -> List<Int> {
   caption = enlargement.writings()[0].text().trim_prefix("boldest stretch: beats ")
@@ -25,34 +19,14 @@ fn expect_true_enlargement(routine: Str) {
 
   hops = beats.flat_map(beat => [tracks.hop(:head, beat), tracks.hop(:tail, beat)])
   spots = Set.of(hops.flat_map(hop => [hop.from, hop.to])).keys()
-  var views = views_fitting(plates_in(stretch), spots, oblique)
-  arcs = arcs_in(stretch)
-  narrow(edit views, "an arc", view => view.has_arcs(arcs, hops.filter(hop => hop.from != hop.to)))
+  views = expect_true_scene(stretch, tracks, spots, hops.filter(hop => hop.from != hop.to))
+  expect inked_beats(stretch).all(beat => beats.has(beat))
 
   // It has the dance's longest leap, and measures some of its own.
-  leaps = hops.filter(hop => hop.role is :head and hop.move is some(:leap(_)))
-  measurements = stretch.groups("measurement")
+  leaps = head_leaps(hops)
   expect leaps.map(hop => hop.from.metres_to(hop.to)).max()
     == tracks.leaps().map(hop => hop.from.metres_to(hop.to)).max()
-  expect measurements.is_empty() == leaps.is_empty()
-  narrow(
-    edit views,
-    "a measurement",
-    view => measurements.all(gap => leaps.any(leap => view.measures(gap, leap))),
-  )
-
-  lions = stretch.groups("lion")
-  expect not lions.is_empty()
-  for at, lion in lions {
-    beat = stretch.writings()[at].text().trim_prefix("beat ").to_int()
-      else panic("the label names no beat")
-    expect beats.has(beat)
-    narrow(
-      edit views,
-      "a lion",
-      view => view.shows_lion(lion, tracks.hop(:head, beat), tracks.hop(:tail, beat), arcs),
-    )
-  }
+  expect stretch.groups("measurement").is_empty() == leaps.is_empty()
 
   // The whole dance is still there, much smaller, and the stretch is outlined on it.
   var whole = views_fitting(plates_in(sheet.group("stage")), tracks.poles(), oblique)

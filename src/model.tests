@@ -97,9 +97,11 @@ pub fn Tracks.flown(self) -> List<Hop> {
     .flat_map(pair => pair.filter(hop => hop.from != hop.to))
 }
 
-pub fn Tracks.leaps(self) -> List<Hop> {
-  @flown().filter(hop => hop.role is :head and hop.move is some(:leap(_)))
+pub fn head_leaps(hops: [Hop]) -> List<Hop> {
+  hops.filter(hop => hop.role is :head and hop.move is some(:leap(_)))
 }
+
+pub fn Tracks.leaps(self) -> List<Hop> { head_leaps(@flown()) }
 
 pub fn Tracks.poles(self) -> List<Spot> { Set.of(@head + @tail).keys() }
 

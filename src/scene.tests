@@ -3,7 +3,7 @@
 import ./athlete { Stance, pose_for }
 import ./canvas { Box, Point, point }
 import ./floor { Spot }
-import ./model { Hop, metres_between }
+import ./model { Hop, Tracks, head_leaps, metres_between }
 import ./moves { Move, Role }
 import ./viewer { Axes, Mark, is_near, is_red }
 
@@ -140,4 +140,69 @@ pub fn View.shows_refusal(self, refused: Mark, hop: Hop) -> Bool {
   refused.paths().all(is_red)
     and is_near(arc.start(), @top_of(hop.from))
     and [arc.end(), one_arm.center(), other_arm.center()].all(place => is_near(place, cross))
+}
+
+// On the stage, north goes up the page, and leans to either side.
+pub const oblique: List<(Point, Point)> = [
+  (point(1, 0), point(0.58, -0.36)),
+  (point(1, 0), point(-0.58, -0.36)),
+]
+
+// Checks the stage or its enlargement, which should have just these poles and arcs. Returns the
+// views that agree with all of its poles, arcs, measurements and lions.
+pub fn expect_true_scene(picture: Mark, tracks: Tracks, poles: [Spot], flown: [Hop]) -> List<View> {
+  var views = views_fitting(plates_in(picture), poles, oblique)
+  expect not views.is_empty()
+  expect_upright_poles(picture)
+
+  arcs = arcs_in(picture)
+  narrow(edit views, "an arc", view => view.has_arcs(arcs, flown))
+
+  leaps = head_leaps(flown)
+  measurements = picture.groups("measurement")
+  expect measurements.size <= tracks.score().gaps
+  narrow(
+    edit views,
+    "a measurement",
+    view => measurements.all(gap => leaps.any(leap => view.measures(gap, leap))),
+  )
+
+  lions = picture.groups("lion")
+  labels = picture.writings()
+  expect 1 <= lions.size <= 5 and labels.size == lions.size
+  for at, beat in inked_beats(picture) {
+    narrow(
+      edit views,
+      "the lion of beat {beat}",
+      view => view.shows_lion(lions[at], tracks.hop(:head, beat), tracks.hop(:tail, beat), arcs),
+    )
+
+    horn = lions[at].group("lion-head").axes.at(point(19, -73))
+    expect labels[at].place().y < horn.y and (labels[at].place() - horn).length() < 100
+  }
+
+  views
+}
+
+// Each lion is followed by its label, which is the only writing that's not in a group.
+pub fn inked_beats(picture: Mark) -> List<Int> {
+  picture.writings().map(label => {
+    expect label.text() == "beat {label.beat()}"
+    label.beat()
+  })
+}
+
+// All the poles are equally tall, and the far ones are drawn first.
+fn expect_upright_poles(picture: Mark) {
+  plates = plates_in(picture)
+  bases = picture.paths().map(base => base.center())
+  height = point(0, bases[0].y - plates[0].y)
+  expect height.y > 0 and bases.size == plates.size
+  expect plates.map(plate => plate.y).is_sorted()
+  for at, pole in picture.groups("pole") {
+    shaft = pole.paths()[0].points()
+    expect is_near(bases[at], plates[at] + height)
+    expect is_near(shaft[1].mix(shaft[2], 0.5), plates[at])
+    expect is_near(shaft[0].mix(shaft[3], 0.5), bases[at])
+  }
 }

@@ -64,8 +64,7 @@ fn captions_of(study: Mark) -> List<Text> { study.writings().map(caption => capt
 
 fn expect_true_study(study: Mark, tracks: Tracks) {
   captions = captions_of(study)
-  beat =
-    captions[0].trim_prefix("beat ").cut(',').0.to_int() else panic("the caption names no beat")
+  beat = study.writings()[0].beat()
   head = tracks.hop(:head, beat)
   tail = tracks.hop(:tail, beat)
   words = [head, tail].map(hop => hop.move?.words() else "holds still")

@@ -112,6 +112,12 @@ pub fn Mark.place(self) -> Point { @axes.origin }
 pub fn Mark.text(self) -> Text { @get("aria-label").replace("&#39;", "'") }
 pub fn Mark.is_writing(self) -> Bool { @get("role") == "img" }
 
+// The beat that a lion's label or a close-up's caption begins with.
+pub fn Mark.beat(self) -> Int {
+  text = @text()
+  text.trim_prefix("beat ").cut(',').0.to_int() else panic("{text} names no beat")
+}
+
 // These four look only at the marks directly inside a group.
 pub fn Mark.groups(self, class: Str) -> List<Mark> {
   @children.filter(mark => mark.get("class") == class)
