@@ -1,6 +1,7 @@
 import ./flights { Camera }
 import ./floor { turned }
 import ./ink { crimson, jade, scarlet }
+import ./model { forest }
 import ./moments { distinct_instants }
 import ./moves { Dancer }
 import ./paint { blots_of, is_inside }
@@ -187,10 +188,8 @@ fn holds(arms: [List<Point>], line: [Point]) -> Bool {
   arms.all(arm => distance_to(line, arm[2]) < 2)
 }
 
-const forest: [u8] = embed "../routines/forest.lion"
-
 test "the tail dancer holds something in each of the forest's close-ups" {
-  lion = sheet_of(forest.utf8_lossy()).group("studies").groups("study")[each(0..3)].group("lion")
+  lion = sheet_of(forest).group("studies").groups("study")[each(0..3)].group("lion")
   expect holds(tail_arms_of(lion), head_sash_of(lion) + far_hem_of(lion))
 }
 

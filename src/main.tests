@@ -1,7 +1,7 @@
 // These tests run the real main on a simulated machine.
 import shlex
 import server/scenarios { CommandResult, read_file, run_command, write_file }
-import ./model { FewPoles, Sample, is_too_long, model, text_of }
+import ./model { FewPoles, Sample, forest, is_too_long, model, text_of, thrifty }
 import ./moves { Move }
 import ./scene { plates_in }
 import ./viewer { read_svg, texts_in }
@@ -249,8 +249,6 @@ test "without a challenge, there's only one routine" with scenarios {
   })
 }
 
-const forest: Str = "rear\nrepeat 4 \{\n  leap 3, wheel left, leap 3\n}\n"
-const thrifty: Str = "rear, leap 2, turn right\nrepeat 2 \{ leap 4 }\nrepeat 2 \{ wheel right }\nrepeat 2 \{ leap 4 }\nturn left\nrepeat 3 \{ leap 2 }\nrear\n"
 const bo: Str = "leap 3, leap 2, leap 3, turn left, leap 4, wheel left, wheel left, leap 4, turn right, leap 3, leap 2, leap 3\n"
 const cy: Str = "repeat 5 \{ leap 3 } turn left, leap 3, turn left, turn left, leap 3\n"
 const dee: Str = "repeat 4 \{ leap 3 } wheel left, wheel left, repeat 4 \{ leap 3 }\n"
@@ -327,7 +325,7 @@ test "an answer that can't be danced to its end is out, with its own message" wi
       to beat: 8 leaps over 8 different gaps, 12.0 m in all, on 24 poles
       1. Zoë & <Co>.lion: 12 poles
       2. forest.lion: 24 poles (the challenge)
-      out. fell.lion: line 8: Beat 15: leap 4 would put the dancers 3.0 m apart, and the costume allows 2.5 m.
+      out. fell.lion: line 9: Beat 15: leap 4 would put the dancers 3.0 m apart, and the costume allows 2.5 m.
       out. typo.lion: line 1, column 1: expected step, leap, turn, wheel, rear or repeat, but found `hop`
       out. long.lion: the routine is too long: a dance may have 10,000 moves at most
       out. empty.lion: leaps 0, not 8; gaps 0, not 8; length 0.0 m, not 12.0 m
@@ -525,7 +523,7 @@ test "the lion dances until its poles run out" with scenarios {
         forest,
         10,
         "3 leaps over 3 different gaps, 4.5 m in all, on 10 poles",
-        "line 3: Beat 6: wheel left would need more than 10 poles.",
+        "line 4: Beat 6: wheel left would need more than 10 poles.",
       ),
       (
         "rear, turn left, step\n",

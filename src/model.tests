@@ -159,13 +159,18 @@ pub fn Sample.moves(self) -> List<Move> {
 // Few enough that a Sample often runs out of them.
 pub type FewPoles = Int where 2 <= it <= 16
 
-const forest: [u8] = embed "../routines/forest.lion"
-const thrifty: [u8] = embed "../routines/thrifty.lion"
-const too_far: [u8] = embed "../routines/too-far.lion"
+const forest_file: [u8] = embed "../routines/forest.lion"
+const thrifty_file: [u8] = embed "../routines/thrifty.lion"
+const too_far_file: [u8] = embed "../routines/too-far.lion"
+
+// The sample routines. Each begins with a line of comment.
+pub const forest: Text = forest_file.utf8_lossy()
+pub const thrifty: Text = thrifty_file.utf8_lossy()
+const too_far: Text = too_far_file.utf8_lossy()
 
 // Routines that every run tries: the samples, each move, and each ending in each direction.
 pub fn gallery() -> List<List<Move>> {
-  var texts: List<Text> = ["", forest.utf8_lossy(), thrifty.utf8_lossy(), too_far.utf8_lossy()]
+  var texts: List<Text> = ["", forest, thrifty, too_far]
   for phrase in Phrase.all { texts.push(phrase.words) }
   for opening in ["", "leap 3, wheel left", "rear, wheel right, wheel right", "wheel right, step"] {
     for ending in Ending.all { texts.push("{opening} {ending.words}, step") }
@@ -176,7 +181,7 @@ pub fn gallery() -> List<List<Move>> {
 
 // Routines that run out of poles, each with the poles that it's given.
 pub fn shortages() -> List<(List<Move>, PoleLimit)> {
-  var cases: List<(Text, PoleLimit)> = [(forest.utf8_lossy(), 10), (thrifty.utf8_lossy(), 10)]
+  var cases: List<(Text, PoleLimit)> = [(forest, 10), (thrifty, 10)]
   for opening in ["", "turn left", "turn right", "turn left, turn left"] {
     for move in ["step", "wheel left", "wheel right"] { cases.push(("{opening} {move}", 2)) }
   }

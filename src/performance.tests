@@ -1,4 +1,4 @@
-import ./model { FewPoles, Sample, gallery, model, shortages, text_of }
+import ./model { FewPoles, Sample, forest, gallery, model, shortages, text_of, thrifty }
 import ./routine { parse }
 
 fn score_of(text: Str) -> Score { perform(parse(text)).score }
@@ -78,11 +78,8 @@ test "the note writes the number of poles as the score does" {
     == "Beat 999: leap 2 would need more than 1,000 poles."
 }
 
-const forest: [u8] = embed "../routines/forest.lion"
-const thrifty: [u8] = embed "../routines/thrifty.lion"
-
 test "the two sample routines fit the same daring onto 24 poles and onto 11" {
-  careless = score_of(forest.utf8_lossy())
+  careless = score_of(forest)
   expect careless == Score { leaps: 8, gaps: 8, squares: 24, poles: 24 }
-  expect score_of(thrifty.utf8_lossy()) == Score { ..careless, poles: 11 }
+  expect score_of(thrifty) == Score { ..careless, poles: 11 }
 }

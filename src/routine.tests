@@ -1,7 +1,4 @@
-fn moves_of(text: Str) -> List<Move> {
-  routine = parse(text)
-  routine.play().map(((move, _)) => move)
-}
+import ./model { moves_of }
 
 fn error_of(text: Str) -> Text {
   _ = parse(text) catch e { return "{e.line}:{e.column} {e.message}" }
@@ -59,15 +56,15 @@ test "a mistake is reported where it was made" {
 }
 
 type SmallCount = Int where 1 <= it <= 3
-data Phrase { count: SmallCount, first: Move, rest: List<Move> }
+data Block { count: SmallCount, first: Move, rest: List<Move> }
 
-test "a routine plays as if its repeats had been written out" (phrases: List<Phrase>) {
+test "a routine plays as if its repeats had been written out" (blocks: List<Block>) {
   var text = "rear", expected: List<Move> = [:rear]
-  for phrase in phrases.first_items(4) {
-    moves = [phrase.first] + phrase.rest
-    text = "repeat {phrase.count} \{ {text}\n{moves.map(move => move.words()).join(", ")} }"
+  for block in blocks.first_items(4) {
+    moves = [block.first] + block.rest
+    text = "repeat {block.count} \{ {text}\n{moves.map(move => move.words()).join(", ")} }"
     once = expected + moves
-    expected = List.filled(phrase.count, once).flat_map(round => round)
+    expected = List.filled(block.count, once).flat_map(round => round)
   }
 
   expect moves_of(text) == expected
@@ -88,12 +85,12 @@ table Gap       | written: Str         | lines: Int {
 
 // `gaps` are used in turn, before each word, number and brace.
 test "any gaps between the words give the same routine, with each word on its line" (
-  phrases: List<Phrase>,
+  blocks: List<Block>,
   gaps: List<(Gap, List<Gap>)>,
 ) {
-  words = phrases.flat_map(phrase => {
-    moves = ([phrase.first] + phrase.rest).map(move => Word.move(move))
-    [Word.repeat(RepeatCount { rounds: phrase.count })] + moves + [Word.end]
+  words = blocks.flat_map(block => {
+    moves = ([block.first] + block.rest).map(move => Word.move(move))
+    [Word.repeat(RepeatCount { rounds: block.count })] + moves + [Word.end]
   })
 
   var text = "", line = 1, used = 0, expected = List<Cue>()
