@@ -6,9 +6,10 @@ import system
 import ./attempt { attempt, mishap_message, outcome_of }
 import ./contest { Entry, judge }
 import ./dance { PoleLimit }
+import ./overwrite { would_overwrite }
 import ./performance { perform }
-import ./routine
 import ./sheet { draw_contest_sheet, draw_sheet }
+import ./source { Source, read_source }
 import ./standings { escaped, standings_text }
 
 // Draws a lion dance on poles as an SVG. The fewest poles wins.
@@ -44,59 +45,12 @@ fn report(exit_code: u8, message: Str) -> u8 {
   io.report(exit_code, system.unquoted_line(escaped("poles: {message}")))
 }
 
-// The routine as it was read, and the file or named pipe that it was read from, if that's known.
-data Source { bytes: List<u8>, file: io.Stat? }
-
-fn read_source(path: Path?) -> Source {
-  if path is some(named) {
-    return Source { bytes: io.reader(named).read_all(), file: io.stat(named) }
-  }
-
-  redirected = io.open_stdin() else return Source { bytes: io.read_stdin(), file: none }
-  Source { bytes: redirected.read_all(), file: redirected.stat() }
-}
-
-fn would_overwrite(sources: [Source], out: Path?) -> Bool {
-  // Whatever the sources are, a file is given up only after it's been read and holds no routine.
-  claim if succeeds and not result and out is some(path) {
-    any io.stat(path: asked) returned found {
-      asked == path
-        and if found?.kind is some(:file) {
-          any io.read(path: opened) returned contents {
-            opened == path and holds_routine(contents) returned false
-          }
-        }
-    }
-  }
-
-  path = out else return false
-  output = io.stat(path) else return false
-  if sources.any(source => source.file is some(input) and input.is_same_file(output)) {
-    return true
-  }
-
-  // Reading a pipe or a device could wait, or use up what's in it.
-  if output.kind is not :file { return false }
-  contents = io.read(path)
-  if holds_routine(contents) { return true }
-
-  // A pipe hides where an answer came from, so one with a mistake is known only by its bytes.
-  not contents.trim().is_empty()
-    and sources.any(source => source.file?.kind is not some(:file) and source.bytes == contents)
-}
-
-fn holds_routine(contents: [u8]) -> Bool {
-  text = contents.utf8() else return false
-  _ = routine.parse(text) catch _ { return false }
-  not text.is_blank()
-}
-
 // Returns the exit code if the drawing wasn't written, after saying why.
 fn write_drawing(sources: [Source], out: Path?, draw: fn() -> Text) -> u8? {
   claim before io.save_or_print(path, _) { would_overwrite(sources, path) returned false }
 
-  is_same = would_overwrite(sources, out) catch e { return report(lost_output, "{e}") }
-  if is_same {
+  would_lose_routine = would_overwrite(sources, out) catch e { return report(lost_output, "{e}") }
+  if would_lose_routine {
     return report(bad_input, "the drawing would overwrite the routine")
   }
 
@@ -108,8 +62,8 @@ fn write_drawing(sources: [Source], out: Path?, draw: fn() -> Text) -> u8? {
   none
 }
 
-fn dance_alone(path: Path?, pole_limit: PoleLimit?, out: Path?) -> u8 {
-  source = read_source(path) catch e { return report(bad_input, "{e}") }
+fn dance_alone(file: cli.File?, pole_limit: PoleLimit?, out: Path?) -> u8 {
+  source = read_source(file) catch e { return report(bad_input, "{e}") }
   performance = attempt(source.bytes, pole_limit) catch e { return report(bad_input, e.message) }
   if write_drawing([source], out, () => draw_sheet(performance)) is some(code) { return code }
 
@@ -123,9 +77,9 @@ fn hold_contest(files: [cli.File], out: Path?) -> u8 {
   // The check against overwriting is given as many routines as were named, placed or not.
   claim before write_drawing(checked, _, _) { checked.size == files.size }
 
-  sources = files.map(file => read_source(file.path())) catch e { return report(bad_input, "{e}") }
+  sources = files.map(file => read_source(file)) catch e { return report(bad_input, "{e}") }
 
-  name = files[0].text()
+  name = sources[0].name
   challenge = attempt(sources[0].bytes) catch e { return report(bad_input, "{name}: {e.message}") }
   if mishap_message(challenge) is some(message) {
     return report(impossible_move, "{name}: {message}")
@@ -133,10 +87,8 @@ fn hold_contest(files: [cli.File], out: Path?) -> u8 {
 
   if challenge.score.leaps == 0 { return report(bad_input, "{name}: a challenge needs a leap") }
 
-  answers = List.filled_by(files.size - 1, at => {
-    Entry { name: files[at + 1].text(), outcome: outcome_of(sources[at + 1].bytes) }
-  })
-
+  answers =
+    sources[1..].map(answer => Entry { name: answer.name, outcome: outcome_of(answer.bytes) })
   contest = judge(name, challenge.score, answers)
   if out is not none {
     // Keeping every dance would take megabytes for each answer, so the leader dances again.
@@ -175,7 +127,7 @@ fn main() -> u8 {
       return misuse("too many arguments for [ROUTINE]: expected at most 1")
     }
 
-    return dance_alone(options.routines.first()?.path(), options.poles, out)
+    return dance_alone(options.routines.first()?.file(), options.poles, out)
   }
 
   if options.poles is not none { return misuse("--poles can't be used with --against") }

@@ -3,10 +3,11 @@ import shlex
 import server/scenarios { CommandResult, read_file, run_command, write_file }
 import ./model { FewPoles, Sample, forest, is_too_long, model, text_of, thrifty }
 import ./moves { Move }
+import ./routine { parse }
 import ./scene { plates_in }
 import ./viewer { read_svg, texts_in }
 
-fn with_tool(scene: fn()) {
+pub fn with_tool(scene: fn()) {
   scenarios.run(main, autostart: false, files: [("in", "leap, leap\n")], scene)
 }
 
@@ -38,7 +39,7 @@ test "the drawing is the routine's own sheet, and a refusal names its line" with
   with_tool(() => {
     text = "# round and back\nrepeat 3 \{\n  turn left\n\n  leap 3\n}\nrear"
     result = run_command("", input: text)
-    expect result.stdout == draw_sheet(perform(routine.parse(text)))
+    expect result.stdout == draw_sheet(perform(parse(text)))
     expect result.exit_code == 1 and result.stderr.contains("poles: line 5: Beat 4: leap 3 would")
   })
 }
@@ -175,61 +176,6 @@ test "a mistake is reported first, even after too many moves" with scenarios {
   })
 }
 
-test "a routine that's too long is kept like any other" with scenarios {
-  with_tool(() => {
-    write_file("long", "repeat 10001 \{ step }")
-    expect run_command("-o long", input: "leap")
-      == CommandResult { exit_code: 2, stderr: "poles: the drawing would overwrite the routine\n" }
-    expect read_file("long") == "repeat 10001 \{ step }"
-  })
-}
-
-test "the drawing never replaces the routine" with scenarios {
-  with_tool(() => {
-    expect run_command("in -o in")
-      == CommandResult { exit_code: 2, stderr: "poles: the drawing would overwrite the routine\n" }
-    expect read_file("in") == "leap, leap\n"
-  })
-}
-
-test "a file of comments alone is a routine, and is kept" with scenarios {
-  with_tool(() => {
-    write_file("ideas.lion", "# leap 3, some day\n")
-    expect run_command("ideas.lion -o sheet.svg")
-      == CommandResult { stderr: "no leaps, on 2 poles\n" }
-    expect run_command("-o ideas.lion", input: "leap\n")
-      == CommandResult { exit_code: 2, stderr: would_overwrite_message }
-    expect read_file("ideas.lion") == "# leap 3, some day\n"
-  })
-}
-
-test "the drawing doesn't replace a routine that came through a pipe" with scenarios {
-  with_tool(() => {
-    result = run_command("-o in", input: "leap, leap\n")
-    expect read_file("in") == "leap, leap\n"
-    expect result.exit_code == 2
-  })
-}
-
-// What's piped needn't be the file's own text, as after `head r |` or `sed s/3/2/ r |`.
-test "whatever is piped in, a routine is kept" (kept: Sample, piped: Sample) with scenarios {
-  with_tool(() => {
-    text = "# mine\n{text_of(kept.moves())}"
-    write_file("kept", text)
-    result = run_command("-o kept", input: each(text, text_of(piped.moves())))
-    expect read_file("kept") == text
-    expect result.exit_code == 2
-  })
-}
-
-test "a piped routine's drawing replaces a file that holds no routine" with scenarios {
-  with_tool(() => {
-    write_file("out", each("".bytes, "\n".bytes, "<svg/>".bytes, "leap year".bytes, [u8(255)][..]))
-    expect run_command("-o out", input: "leap").exit_code == 0
-    expect read_file("out") == run_command("", input: "leap").stdout
-  })
-}
-
 test "a drawing that can't be saved exits with 3" with scenarios {
   with_tool(() => { expect run_command("in -o nowhere/out.svg").exit_code == 3 })
 }
@@ -251,7 +197,7 @@ test "without a challenge, there's only one routine" with scenarios {
 
 const bo: Str = "leap 3, leap 2, leap 3, turn left, leap 4, wheel left, wheel left, leap 4, turn right, leap 3, leap 2, leap 3\n"
 const cy: Str = "repeat 5 \{ leap 3 } turn left, leap 3, turn left, turn left, leap 3\n"
-const dee: Str = "repeat 4 \{ leap 3 } wheel left, wheel left, repeat 4 \{ leap 3 }\n"
+pub const dee: Str = "repeat 4 \{ leap 3 } wheel left, wheel left, repeat 4 \{ leap 3 }\n"
 
 // Saves the routines, and judges the rest against the first.
 fn run_contest(routines: [(Str, Str)], options: Str = "") -> CommandResult {
@@ -259,7 +205,7 @@ fn run_contest(routines: [(Str, Str)], options: Str = "") -> CommandResult {
   run_command("--against {shlex.join(routines.map(((name, _)) => name))} {options}")
 }
 
-fn expect_standings(routines: [(Str, Str)], standings: Str) {
+pub fn expect_standings(routines: [(Str, Str)], standings: Str) {
   expect run_contest(routines, each("", "-o sheet.svg"))
     == CommandResult { stdout: "{standings}\n" }
 }
@@ -426,9 +372,6 @@ test "the first fault stops a contest, with no standings and no sheet" with scen
       ),
       ("long in -o in", 2, "long: the routine is too long: a dance may have 10,000 moves at most"),
       ("'ti\tmid' in -o in", 2, "ti\\x09mid: a challenge needs a leap"),
-      ("in fell typo -o in", 2, "the drawing would overwrite the routine"),
-      ("in fell typo -o fell", 2, "the drawing would overwrite the routine"),
-      ("in in typo -o ./typo", 2, "the drawing would overwrite the routine"),
     )
 
     result = run_command("--against {arguments}", input: "leap")
@@ -443,51 +386,6 @@ test "a challenge needs a leap, whatever else it dares" with scenarios {
   with_tool(() => {
     expect run_contest([("timid.lion", "step, rear, wheel left\n"), ("a.lion", "leap\n")])
       == CommandResult { exit_code: 2, stderr: "poles: timid.lion: a challenge needs a leap\n" }
-  })
-}
-
-const would_overwrite_message: Str = "poles: the drawing would overwrite the routine\n"
-
-test "an answer isn't taken for the sheet when the sheet's name is forgotten" with scenarios {
-  with_tool(() => {
-    routines: List<(Str, Str)> = [("c.lion", forest), ("ann.lion", thrifty), ("bo.lion", dee)]
-    for (name, text) in routines { write_file(name, text) }
-    result = run_command(each("--against c.lion -o ann.lion bo.lion", "bo.lion -o ann.lion"))
-    expect read_file("ann.lion") == thrifty
-    expect result == CommandResult { exit_code: 2, stderr: would_overwrite_message }
-    expect_standings(routines, """
-      to beat: 8 leaps over 8 different gaps, 12.0 m in all, on 24 poles
-      1. ann.lion: 11 poles
-      2. bo.lion: 12 poles
-      3. c.lion: 24 poles (the challenge)
-      winner: ann.lion
-      """)
-  })
-}
-
-// Each way to ask for a drawing, alone or in a contest, and whether or not the dance ends well.
-fn any_run() -> Text {
-  write_file("fell", "leap 4")
-  each("in", "fell", "in --poles 2", "", "-", "--against in in", "--against in fell")
-}
-
-test "no run replaces a routine, whether or not it reads it" (kept: Sample) with scenarios {
-  with_tool(() => {
-    text = each("# mine\n", "\u{feff},\r\n", "REPEAT 10001 \{ rear }\n") + text_of(kept.moves())
-    write_file("kept", text)
-    expect run_command("{any_run()} -o kept", input: "rear")
-      == CommandResult { exit_code: 2, stderr: would_overwrite_message }
-    expect read_file("kept") == text
-  })
-}
-
-test "any run replaces an old sheet, a blank file or one with a mistake" with scenarios {
-  with_tool(() => {
-    write_file("out", each(run_command("", input: "step").stdout, "", " \n", "leap year"))
-    arguments = any_run()
-    expect run_command("{arguments} -o out", input: "rear")
-      == run_command("{arguments} -o new", input: "rear")
-    expect read_file("out") == read_file("new")
   })
 }
 
@@ -554,7 +452,7 @@ test "the lion dances until its poles run out" with scenarios {
     write_file("r", text)
     expect run_command("r --poles {poles} -o sheet.svg")
       == CommandResult { exit_code: 1, stderr: "{score}\npoles: {note}\n" }
-    expect read_file("sheet.svg") == draw_sheet(perform(routine.parse(text), PoleLimit.of(poles)))
+    expect read_file("sheet.svg") == draw_sheet(perform(parse(text), PoleLimit.of(poles)))
   })
 }
 
