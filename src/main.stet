@@ -3,12 +3,12 @@
 import cli
 import io
 import system
-import ./attempt { attempt, mishap_message, outcome_of }
-import ./contest { Entry, judge }
+import ./attempt { attempt, mishap_message }
 import ./dance { PoleLimit }
+import ./judging { judge_sources }
 import ./overwrite { would_overwrite }
 import ./performance { perform }
-import ./sheet { draw_contest_sheet, draw_sheet }
+import ./sheet { draw_sheet }
 import ./source { Source, read_source }
 import ./standings { escaped, standings_text }
 
@@ -78,31 +78,15 @@ fn hold_contest(files: [cli.File], out: Path?) -> u8 {
   claim before write_drawing(checked, _, _) { checked.size == files.size }
 
   sources = files.map(file => read_source(file)) catch e { return report(bad_input, "{e}") }
-
-  name = sources[0].name
-  challenge = attempt(sources[0].bytes) catch e { return report(bad_input, "{name}: {e.message}") }
-  if mishap_message(challenge) is some(message) {
-    return report(impossible_move, "{name}: {message}")
+  judged = judge_sources(sources) catch e {
+    return report(if e.has_impossible_move { impossible_move } else { bad_input }, e.message)
   }
 
-  if challenge.score.leaps == 0 { return report(bad_input, "{name}: a challenge needs a leap") }
-
-  answers =
-    sources[1..].map(answer => Entry { name: answer.name, outcome: outcome_of(answer.bytes) })
-  contest = judge(name, challenge.score, answers)
-  if out is not none {
-    // Keeping every dance would take megabytes for each answer, so the leader dances again.
-    leader = attempt(sources[contest.standings[0].position].bytes) catch _ {
-      panic("the first in the standings was danced to its end")
-    }
-
-    if write_drawing(sources, out, () => draw_contest_sheet(contest, challenge, leader))
-        is some(code) {
-      return code
-    }
+  if out is not none and write_drawing(sources, out, () => judged.draw_sheet()) is some(code) {
+    return code
   }
 
-  io.write_stdout(standings_text(contest)) catch e {
+  io.write_stdout(standings_text(judged.contest)) catch e {
     return report(lost_output, "the standings weren't written: {e}")
   }
 

@@ -1,14 +1,14 @@
 // Reads a sheet back as a viewer does, so that tests can ask where each mark is on the page.
-import ./attempt { attempt, outcome_of }
 import ./canvas { Box, Canvas, Point, direction, point }
-import ./contest { Entry, judge }
 import ./dance { PoleLimit }
+import ./judging { judge_sources }
 import ./lettering { text_width }
 import ./model { text_of }
 import ./moves { Move }
 import ./performance { perform }
 import ./routine { parse }
-import ./sheet { draw_contest_sheet, draw_sheet }
+import ./sheet { draw_sheet }
+import ./source { Source }
 
 // Where a group's origin and its two unit steps are on the page.
 pub data Axes { origin: Point, x: Point, y: Point }
@@ -28,11 +28,8 @@ pub fn sheet_of(routine: Str, poles: PoleLimit? = none) -> Mark {
 
 // Each routine has a name and a text, and the first is the challenge.
 pub fn contest_sheet_of(routines: [(Text, Text)]) -> Mark {
-  challenge = attempt(routines[0].1)
-  answers = routines[1..].map(((name, text)) => Entry { name, outcome: outcome_of(text) })
-  contest = judge(routines[0].0, challenge.score, answers)
-  leader = attempt(routines[contest.standings[0].position].1)
-  read_svg(draw_contest_sheet(contest, challenge, leader))
+  sources = routines.map(((name, text)) => Source { name, bytes: copy text.bytes })
+  read_svg(judge_sources(sources).draw_sheet())
 }
 
 // For a part of a sheet that's drawn by itself.
