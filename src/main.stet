@@ -2,15 +2,15 @@
 // poles --against CHALLENGE ANSWER... [-o SHEET.svg]
 import cli
 import io
-import system
 import ./attempt { attempt, mishap_message }
 import ./dance { PoleLimit }
+import ./escaping { escaped_message }
 import ./judging { judge_sources }
 import ./overwrite { would_overwrite }
 import ./performance { perform }
 import ./sheet { draw_sheet }
 import ./source { Source, read_source }
-import ./standings { escaped, standings_text }
+import ./standings { standings_text }
 
 // Draws a lion dance on poles as an SVG. The fewest poles wins.
 //
@@ -42,7 +42,7 @@ const bad_input: u8 = 2
 const lost_output: u8 = 3
 
 fn report(exit_code: u8, message: Str) -> u8 {
-  io.report(exit_code, system.unquoted_line(escaped("poles: {message}")))
+  io.report(exit_code, escaped_message("poles: {message}"))
 }
 
 // Returns the exit code if the drawing wasn't written, after saying why.

@@ -2,6 +2,7 @@
 import ./canvas { Box, Canvas, Pen, graphite, pencil, point }
 import ./contest { Contest }
 import ./enlargement { draw_stage_with_enlargement }
+import ./escaping { escaped }
 import ./lettering { define_letters, pencilled, text_width, write }
 import ./margin { draw_margin }
 import ./moves { Role }
@@ -10,7 +11,6 @@ import ./pencilwork { pen_for }
 import ./performance { Performance }
 import ./plan { draw_both_plans, draw_plan }
 import ./scoreboard { draw_scoreboard }
-import ./standings { escaped }
 import ./studies { draw_studies }
 
 // The last row of squares is a margin for the plan's key, which hangs below the plan's frame.

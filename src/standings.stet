@@ -1,6 +1,6 @@
 // A contest's result, as it's printed.
-import system
 import ./contest { Contest, Standing }
+import ./escaping { escaped }
 import ./score { Score }
 
 pub fn standings_text(contest: Contest) -> Text {
@@ -10,9 +10,6 @@ pub fn standings_text(contest: Contest) -> Text {
 
   lines.map(line => "{escaped(line)}\n").join("")
 }
-
-// Escapes control characters as a message on standard error does, and also tabs, which that keeps.
-pub fn escaped(line: Str) -> Text { system.unquoted_line(line).unquoted().replace("\t", `\x09`) }
 
 fn line_for(contest: Contest, standing: Standing) -> Text {
   entry = contest.entries[standing.position]
