@@ -1,6 +1,7 @@
 // These tests run the real main with `-o`. test/run.sh tries links, pipes and redirections too.
 import server/scenarios { CommandResult, read_file, run_command, write_file }
-import ./main { dee, expect_standings, with_tool }
+import ./judging { dee, expect_standings }
+import ./main { with_tool }
 import ./model { Sample, forest, text_of, thrifty }
 
 const refusal = CommandResult {
