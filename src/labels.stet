@@ -3,7 +3,7 @@ import ./canvas { Box, Canvas, pencil, point }
 import ./flights { Camera }
 import ./lettering { text_box, text_width, write_centered }
 import ./lion { Figure }
-import ./moments { Instant }
+import ./instants as moments { Instant }
 
 const label_size = 13.0
 

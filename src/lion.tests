@@ -2,7 +2,7 @@ import ./flights { Camera }
 import ./floor { turned }
 import ./ink { crimson, jade, scarlet }
 import ./model { forest }
-import ./moments { distinct_instants }
+import ./instants { distinct_instants }
 import ./moves { Dancer }
 import ./paint { blots_of, is_inside }
 import ./performance { perform }

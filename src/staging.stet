@@ -3,7 +3,7 @@ import ./canvas { Box, Point, point }
 import ./flights { Camera, Flight, distinct_flights }
 import ./floor { Spot }
 import ./labels { InkedInstant, clearance, ink_those_with_room }
-import ./moments { Instant, boldest_apart, distinct_instants }
+import ./instants as moments { Instant, boldest_apart, distinct_instants }
 import ./performance { Performance }
 import ./refused { cross_box, refused_bounds, refused_flight }
 import ./views { stage_view }

@@ -1,6 +1,7 @@
 // Finds the boldest stretch of a long dance.
+import ./boldness { beat_boldness }
 import ./dance { Dance }
-import ./moments { Instant, instant_on }
+import ./instants as moments { Instant, instant_on }
 
 // The beats around the longest leap, in which the head travels `squares` at most. Of equals, it's
 // the one whose beats are boldest in all, and then the earliest.
@@ -10,7 +11,7 @@ pub fn boldest_stretch(dance: Dance, squares: Int) -> List<Instant> {
   // Both totals run to the end of each beat.
   instants = List.filled_by(dance.beats.size, beat => instant_on(dance, beat))
   travel = running_totals(instants.map(squares_travelled))
-  boldness = running_totals(instants.map(instant => instant.boldness()))
+  boldness = running_totals(instants.map(beat_boldness))
   latest_start = max(travel[travel.size - 1] - squares, 0)
 
   stretches = instants[1..].map(middle => {

@@ -1,11 +1,12 @@
 // Close-ups of single beats along the foot of the page, each seen from the side.
 import ./athlete { Stance }
+import ./boldness { beat_boldness, is_feat }
 import ./canvas { Box, Canvas, Pen, Point, pencil, point, red_pen }
 import ./dance { Beat, Dance }
 import ./flights { Camera, Flight }
 import ./floor { Heading, Side, Spot, turned }
 import ./lion { draw_lion }
-import ./moments { Instant, distinct_instants }
+import ./instants as moments { Instant, distinct_instants }
 import ./moves { Dancer }
 import ./pencilwork {
   caption_height, draw_arc, draw_caption, draw_measurement, draw_pole_top, pen_for,
@@ -43,12 +44,15 @@ fn panel_in(frame: Box, position: Int, count: Int) -> Box {
 // tail's. A turn looks like standing still, so it's shown only if there's nothing else. The result
 // is in the order of the dance.
 fn boldest_of_each_kind(instants: [Instant], count: Size) -> List<Instant> {
-  ranked = instants.sorted_by(instant => -instant.boldness())
+  ranked = instants.sorted_by(instant => -beat_boldness(instant))
   var chosen = List<Instant>()
   for is_strict in [true, false] {
     for instant in ranked {
-      if chosen.size == count or (instant.boldness() == 0 and ranked[0].boldness() > 0) { break }
-      if is_strict and instant.head.move is not some(:leap(_) | :rear) { continue }
+      if chosen.size == count or (beat_boldness(instant) == 0 and beat_boldness(ranked[0]) > 0) {
+        break
+      }
+
+      if is_strict and not is_feat(instant.head.move) { continue }
 
       is_repeat = chosen.any(other => {
         other.head.move == instant.head.move and (is_strict or other.tail.move == instant.tail.move)

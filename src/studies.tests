@@ -3,7 +3,7 @@ import ./floor { Spot }
 import ./model {
   FewPoles, Hop, Sample, Stop, Tracks, gallery, metres_between, model, moves_of, shortages,
 }
-import ./moments { instant_on }
+import ./instants as moments { instant_on }
 import ./moves { Move }
 import ./paint { blots_of, expect_no_writing_on_lions }
 import ./performance { perform }

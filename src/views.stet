@@ -1,6 +1,6 @@
 // Chooses where each picture is seen from.
 import ./flights { Camera }
-import ./moments { Instant }
+import ./instants as moments { Instant }
 
 // Stands on whichever side shows the boldest lion better.
 pub fn stage_view(instants: [Instant]) -> Camera {

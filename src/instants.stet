@@ -1,9 +1,9 @@
 // The middle of each beat, and which of them are bold enough to ink.
 import ./athlete { stance_for }
+import ./boldness { beat_boldness, is_feat, move_boldness }
 import ./dance { Dance }
 import ./flights { Camera, Flight, flight_on }
 import ./lion { Figure }
-import ./moves { LeapLength, Move }
 
 pub data Instant { beat: Int, head: Flight, tail: Flight }
 
@@ -22,28 +22,6 @@ pub fn distinct_instants(dance: Dance) -> List<Instant> {
 
   first.values()
 }
-
-fn boldness_of(move: Move?) -> Int {
-  match move {
-    none | some(:turn(_)) => 0
-    some(:step) => 1
-    some(:wheel(_)) => 2
-    some(:rear) => 5
-    some(:leap(squares)) => 2 * Int(squares)
-  }
-}
-
-// Longer leaps are bolder, and a rear comes between a leap of 2 and a leap of 3.
-claim every shorter: LeapLength {
-  every longer: LeapLength {
-    if shorter < longer { boldness_of(:leap(shorter)) < boldness_of(:leap(longer)) }
-  }
-}
-
-claim boldness_of(:leap(2)) < boldness_of(:rear) < boldness_of(:leap(3))
-
-// The audience mostly watches the head.
-pub fn Instant.boldness(self) -> Int { 4 * boldness_of(@head.move) + boldness_of(@tail.move) }
 
 // The figures are drawn a little small, so that they hide less of the poles.
 const figure_scale = 0.85
@@ -68,14 +46,14 @@ fn Instant.clarity(self, camera: Camera) -> F64 {
 // a flight end on.
 fn Instant.appeal(self, camera: Camera) -> F64 {
   foreshortening = if @head.from.y == @head.to.y { 1.0 } else { 0.8 }
-  F64(@boldness() + 1) * @clarity(camera).powi(3) * foreshortening
+  F64(beat_boldness(self) + 1) * @clarity(camera).powi(3) * foreshortening
 }
 
 // The stage always inks the instant that's highest in this. It's the head's boldest leap or rear,
 // however poorly that's seen, and of equals the clearest. Without any, it's the most appealing.
 pub fn Instant.priority(self, camera: Camera) -> (Int, F64, F64) {
-  if @head.move is not some(:leap(_) | :rear) { return (0, 0, @appeal(camera)) }
-  (boldness_of(@head.move), @clarity(camera).round_to(2), @appeal(camera))
+  if not is_feat(@head.move) { return (0, 0, @appeal(camera)) }
+  (move_boldness(@head.move), @clarity(camera).round_to(2), @appeal(camera))
 }
 
 const most_lions = 5
