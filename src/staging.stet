@@ -2,8 +2,9 @@
 import ./canvas { Box, Point, point }
 import ./flights { Camera, Flight, distinct_flights }
 import ./floor { Spot }
+import ./highlights { pick_for_stage }
 import ./labels { InkedInstant, clearance, ink_those_with_room }
-import ./instants as moments { Instant, boldest_apart, distinct_instants }
+import ./instants as moments { Instant, distinct_instants }
 import ./performance { Performance }
 import ./refused { cross_box, refused_bounds, refused_flight }
 import ./views { stage_view }
@@ -44,7 +45,7 @@ pub fn stage_stretch(instants: [Instant], view: Camera) -> Staging {
 
 fn lay_out(poles: [Spot], flights: [Flight], instants: [Instant], view: Camera) -> Staging {
   forest = forest_bounds(poles, view)
-  candidates = boldest_apart(instants, view, lion_spacing(forest))
+  candidates = pick_for_stage(instants, view, lion_spacing(forest))
   var bounds = forest
   for instant in candidates { bounds = bounds.joined(instant.figure(view).rough_bounds()) }
   Staging { poles, flights, candidates, refused: none, view, bounds }
