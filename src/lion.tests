@@ -7,8 +7,8 @@ import ./moves { Dancer }
 import ./paint { blots_of, is_inside }
 import ./performance { perform }
 import ./routine { parse }
-import ./studies { clear_view, spread_for_cross }
-import ./viewer { Axes, Mark, drawing_of, groups_in, sheet_of }
+import ./close_ups { clear_view, spread_for_cross }
+import ./viewer { Axes, Mark, close_ups_on, drawing_of, groups_in, sheet_of }
 
 fn figure_with(head: Point) -> Figure {
   Figure {
@@ -189,7 +189,7 @@ fn holds(arms: [List<Point>], line: [Point]) -> Bool {
 }
 
 test "the tail dancer holds something in each of the forest's close-ups" {
-  lion = sheet_of(forest).group("studies").groups("study")[each(0..3)].group("lion")
+  lion = close_ups_on(sheet_of(forest))[each(0..3)].group("lion")
   expect holds(tail_arms_of(lion), head_sash_of(lion) + far_hem_of(lion))
 }
 

@@ -1,4 +1,4 @@
-// The pencilled parts of a study: poles, flight arcs and measurements.
+// The pencilled parts of a picture: poles, flight arcs and measurements.
 import ./canvas {
   Box, Canvas, Pen, Point, direction, graphite, light_pencil, oval, paper_color, pencil, point,
   polyline,

@@ -11,7 +11,7 @@ import ./pencilwork { pen_for }
 import ./performance { Performance }
 import ./plan { draw_both_plans, draw_plan }
 import ./scoreboard { draw_scoreboard }
-import ./studies { draw_studies }
+import ./close_ups { draw_close_ups }
 
 // The last row of squares is a margin for the plan's key, which hangs below the plan's frame.
 const page_height = 1220
@@ -19,13 +19,13 @@ const stage_frame = Box { left: 70, top: 122, right: 1225, bottom: 830 }
 const plan_frame = Box { left: 60, top: 855, right: 370, bottom: 1180 }
 
 // The plan can reach 20 pixels past its frame, since it snaps to the squares and its arrows bow.
-const studies_frame = Box { left: 384, top: 865, right: 1250, bottom: 1180 }
+const close_ups_frame = Box { left: 384, top: 865, right: 1250, bottom: 1180 }
 
-// A contest's page is longer. The standings go beside the plan, and the studies move below them.
+// A contest's page is longer. The standings go beside the plan, and the close-ups move below them.
 const contest_page_height = 1640
 const contest_plan_frame = Box { left: 60, top: 855, right: 680, bottom: 1270 }
 const scoreboard_frame = Box { left: 700, top: 855, right: 1250, bottom: 1270 }
-const contest_studies_frame = Box { left: 60, top: 1305, right: 1250, bottom: 1620 }
+const contest_close_ups_frame = Box { left: 60, top: 1305, right: 1250, bottom: 1620 }
 
 const title_size = 36.0
 const title_width = 860.0
@@ -33,7 +33,7 @@ const title_width = 860.0
 pub fn draw_sheet(performance: Performance) -> Text {
   var canvas = start_page("Fewest Poles Wins", page_height)
   draw_stage_with_enlargement(edit canvas, performance, stage_frame)
-  canvas.group("studies", (edit inner) => draw_studies(edit inner, performance, studies_frame))
+  canvas.group("studies", (edit inner) => draw_close_ups(edit inner, performance, close_ups_frame))
   canvas.group("plan", (edit inner) => draw_plan(edit inner, performance, plan_frame))
   canvas.group("margin", (edit inner) => draw_margin(edit inner, performance))
   canvas.svg(page_width, page_height, "Fewest Poles Wins: {performance.score.summary()}")
@@ -44,7 +44,10 @@ pub fn draw_contest_sheet(contest: Contest, challenge: Performance, leader: Perf
   name = contest.name_of(contest.standings[0])
   var canvas = start_page(pencilled(name, title_size, title_width), contest_page_height)
   draw_stage_with_enlargement(edit canvas, leader, stage_frame)
-  canvas.group("studies", (edit inner) => draw_studies(edit inner, leader, contest_studies_frame))
+  canvas.group(
+    "studies",
+    (edit inner) => draw_close_ups(edit inner, leader, contest_close_ups_frame),
+  )
   canvas.group("plan", (edit inner) => {
     if contest.standings[0].has_won() {
       draw_both_plans(edit inner, challenge, leader, name, contest_plan_frame)

@@ -6,7 +6,7 @@ import ./paint { blots_of, expect_no_writing_on_lions }
 import ./performance { perform }
 import ./routine { parse }
 import ./scene { role_of }
-import ./viewer { Mark, contest_sheet_of, groups_in, sheet_of, texts_in, writings_in }
+import ./viewer { Mark, close_ups_on, contest_sheet_of, groups_in, sheet_of, texts_in, writings_in }
 
 test "the stage has each pole, each flight and each measured gap" {
   stage = sheet_of("leap 3, step, rear").group("stage")
@@ -23,7 +23,7 @@ test "an impossible move is crossed out, and raises no pole" {
   expect texts_in(sheet.group("studies")).has("both dancers hold their poles")
 }
 
-test "the stop's study gives the true length of a leap that's drawn shorter" {
+test "the stop's close-up gives the true length of a leap that's drawn shorter" {
   expect texts_in(sheet_of("leap 98").group("studies")).has("50.0 m")
 }
 
@@ -122,9 +122,8 @@ fn expect_tidy(routine: Str, poles: PoleLimit? = none) {
 
 fn expect_tidy_page(sheet: Mark, height: F64) {
   expect sheet.get("height") == "{height}"
-  pictures = [sheet.group("stage"), sheet.group("plan")]
-    + sheet.group("studies").groups("study")
-    + sheet.groups("standings")
+  pictures =
+    [sheet.group("stage"), sheet.group("plan")] + close_ups_on(sheet) + sheet.groups("standings")
   boxes = pictures.map(picture => Box.around(reach_of(picture)))
     + writings_in(sheet.group("margin")).map(line => line.line_box())
     + sheet.writings().map(line => line.line_box())

@@ -128,6 +128,8 @@ pub fn Mark.group(self, class: Str) -> Mark {
   only
 }
 
+pub fn close_ups_on(sheet: Mark) -> List<Mark> { sheet.group("studies").groups("study") }
+
 // These three look at all that's in a mark, however deep.
 pub fn groups_in(mark: Mark, class: Str) -> List<Mark> {
   inner = mark.children.flat_map(child => groups_in(child, class))

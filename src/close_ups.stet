@@ -1,4 +1,5 @@
-// Close-ups of single beats along the foot of the page, each seen from the side.
+// Close-ups of single beats along the foot of the page, each seen from the side. In the SVG, a
+// close-up's class is `study`, and theirs together is `studies`.
 import ./athlete { Stance }
 import ./boldness { beat_boldness, is_feat }
 import ./canvas { Box, Canvas, Pen, Point, pencil, point, red_pen }
@@ -14,18 +15,18 @@ import ./pencilwork {
 import ./performance { Mishap, Performance }
 import ./refused { draw_refused, refused_bounds, refused_flight }
 
-const study_count = 3
+const most_close_ups = 3
 const stub_metres = 0.75
 const max_pixels_per_metre = 80.0
 
-// After an impossible move, the last study shows why the dance stopped.
-pub fn draw_studies(edit canvas: Canvas, performance: Performance, frame: Box) {
+// After an impossible move, the last close-up shows why the dance stopped.
+pub fn draw_close_ups(edit canvas: Canvas, performance: Performance, frame: Box) {
   dance = performance.dance
   stops = if performance.mishap is none { 0 } else { 1 }
-  chosen = boldest_of_each_kind(distinct_instants(dance), study_count - stops)
+  chosen = boldest_of_each_kind(distinct_instants(dance), most_close_ups - stops)
   for n, instant in chosen {
     panel = panel_in(frame, n, chosen.size + stops)
-    canvas.group("study", (edit inner) => draw_study(edit inner, dance, instant, panel))
+    canvas.group("study", (edit inner) => draw_beat(edit inner, dance, instant, panel))
   }
 
   if performance.mishap is some(mishap) {
@@ -130,7 +131,7 @@ fn set_scene(
   camera
 }
 
-fn draw_study(edit canvas: Canvas, dance: Dance, instant: Instant, panel: Box) {
+fn draw_beat(edit canvas: Canvas, dance: Dance, instant: Instant, panel: Box) {
   head = dance.beats[instant.beat].head
   view = clear_view(instant, if instant.head.is_leap() { head.facing } else { head.spine })
   camera = set_scene(edit canvas, instant, view, none, panel)

@@ -9,30 +9,30 @@ import ./paint { blots_of, expect_no_writing_on_lions }
 import ./performance { perform }
 import ./routine { parse }
 import ./scene { View, arcs_in, crossed_spot, narrow, plates_in, reads_as, role_of, views_fitting }
-import ./viewer { Mark, drawing_of, is_red, sheet_for, sheet_of }
+import ./viewer { Mark, close_ups_on, drawing_of, is_red, sheet_for, sheet_of }
 
-fn studied_beats(text: Str) -> List<Int> {
+fn close_up_beats(text: Str) -> List<Int> {
   boldest_of_each_kind(distinct_instants(perform(parse(text)).dance), 3)
     .map(instant => instant.beat)
 }
 
-test "the studies show different moves, in the order of the dance" {
-  expect studied_beats("rear, step, leap 3, leap 3, leap 3, step, leap 2") == [1, 4, 7]
+test "the close-ups show different moves, in the order of the dance" {
+  expect close_up_beats("rear, step, leap 3, leap 3, leap 3, step, leap 2") == [1, 4, 7]
 }
 
 test "a routine of one move shows its start, its middle and its end" {
-  expect studied_beats("repeat 5 \{ leap }") == [1, 2, 6]
-  expect studied_beats("") == [0]
+  expect close_up_beats("repeat 5 \{ leap }") == [1, 2, 6]
+  expect close_up_beats("") == [0]
 }
 
 test "no close-up is spent on standing still" {
-  expect studied_beats("turn left repeat 9 \{ leap 4, turn left, turn left }") == [2, 3]
-  expect studied_beats("step") == [1, 2]
+  expect close_up_beats("turn left repeat 9 \{ leap 4, turn left, turn left }") == [2, 3]
+  expect close_up_beats("step") == [1, 2]
 }
 
 test "beat 0 is kept for a dance in which no move is danced" {
-  expect studied_beats("turn left") == [1, 2]
-  expect studied_beats("leap 4") == [0]
+  expect close_up_beats("turn left") == [1, 2]
+  expect close_up_beats("leap 4") == [0]
 }
 
 test "a side view has the leap go right, and the head to the right of the tail" {
@@ -47,7 +47,7 @@ test "a side view has the leap go right, and the head to the right of the tail" 
 }
 
 // From any side of the floor, with the far side up the page and leaning either way.
-fn side_views_of(study: Mark, hops: [Hop]) -> List<View> {
+fn side_views_of(close_up: Mark, hops: [Hop]) -> List<View> {
   var directions = List<(Point, Point)>()
   for away in [point(0.58, -0.24), point(-0.58, -0.24)] {
     right = point(1, 0)
@@ -55,54 +55,58 @@ fn side_views_of(study: Mark, hops: [Hop]) -> List<View> {
   }
 
   spots = Set.of(hops.flat_map(hop => [hop.from, hop.to])).keys()
-  views = views_fitting(plates_in(study), spots, directions)
+  views = views_fitting(plates_in(close_up), spots, directions)
   expect not views.is_empty()
   views
 }
 
-fn captions_of(study: Mark) -> List<Text> { study.writings().map(caption => caption.text()) }
+fn captions_of(close_up: Mark) -> List<Text> { close_up.writings().map(caption => caption.text()) }
 
-fn expect_true_study(study: Mark, tracks: Tracks) {
-  captions = captions_of(study)
-  beat = study.writings()[0].beat()
+fn expect_true_beat(close_up: Mark, tracks: Tracks) {
+  captions = captions_of(close_up)
+  beat = close_up.writings()[0].beat()
   head = tracks.hop(:head, beat)
   tail = tracks.hop(:tail, beat)
   words = [head, tail].map(hop => hop.move?.words() else "holds still")
   expect 0 <= beat <= tracks.last_beat() and (beat == 0) == tracks.danced.is_empty()
   expect captions == ["beat {beat}, head: {words[0]}", "tail: {words[1]}"]
-  expect study.groups("refused").is_empty()
+  expect close_up.groups("refused").is_empty()
 
-  var views = side_views_of(study, [head, tail])
-  arcs = arcs_in(study)
+  var views = side_views_of(close_up, [head, tail])
+  arcs = arcs_in(close_up)
   narrow(
     edit views,
     "an arc",
     view => view.has_arcs(arcs, [head, tail].filter(hop => hop.from != hop.to)),
   )
-  narrow(edit views, "the lion", view => view.shows_lion(study.group("lion"), head, tail, arcs))
+  narrow(edit views, "the lion", view => view.shows_lion(close_up.group("lion"), head, tail, arcs))
   if head.move is some(:leap(_)) {
-    narrow(edit views, "the measurement", view => view.measures(study.group("measurement"), head))
+    narrow(
+      edit views,
+      "the measurement",
+      view => view.measures(close_up.group("measurement"), head),
+    )
   } else {
-    expect study.groups("measurement").is_empty()
+    expect close_up.groups("measurement").is_empty()
   }
 }
 
-fn expect_true_stop(study: Mark, tracks: Tracks, stop: Stop) {
+fn expect_true_stop(close_up: Mark, tracks: Tracks, stop: Stop) {
   head = tracks.hop(:head, tracks.last_beat() + 1)
   tail = tracks.hop(:tail, tracks.last_beat() + 1)
-  expect captions_of(study)
+  expect captions_of(close_up)
     == ["beat {tracks.danced.size + 1}: no {stop.move.words()}", "both dancers hold their poles"]
-  expect study.writings().all(is_red) and arcs_in(study).is_empty()
+  expect close_up.writings().all(is_red) and arcs_in(close_up).is_empty()
 
-  var views = side_views_of(study, [head, tail])
-  narrow(edit views, "the lion", view => view.shows_lion(study.group("lion"), head, tail, []))
+  var views = side_views_of(close_up, [head, tail])
+  narrow(edit views, "the lion", view => view.shows_lion(close_up.group("lion"), head, tail, []))
   narrow(
     edit views,
     "the cross",
-    view => view.shows_refusal(study.group("refused"), tracks.refused_hop(stop)),
+    view => view.shows_refusal(close_up.group("refused"), tracks.refused_hop(stop)),
   )
   if stop.fault is :overstretched {
-    stretch = study.group("measurement")
+    stretch = close_up.group("measurement")
     expect reads_as(stretch, stop.tail, stop.landing)
     narrow(
       edit views,
@@ -110,64 +114,65 @@ fn expect_true_stop(study: Mark, tracks: Tracks, stop: Stop) {
       view => view.spans(stretch, stop.tail, crossed_spot(head.to, stop.landing)),
     )
   } else {
-    expect study.groups("measurement").is_empty()
+    expect close_up.groups("measurement").is_empty()
   }
 }
 
-fn expect_true_studies(moves: [Move], poles: PoleLimit? = none) {
-  var studies = sheet_for(moves, poles).group("studies").groups("study")
+fn expect_true_close_ups(moves: [Move], poles: PoleLimit? = none) {
+  var close_ups = close_ups_on(sheet_for(moves, poles))
   tracks = model(moves, poles)
-  expect 1 <= studies.size <= 3
+  expect 1 <= close_ups.size <= 3
   if tracks.stop is some(stop) {
-    expect_true_stop(studies.remove(studies.size - 1), tracks, stop)
+    expect_true_stop(close_ups.remove(close_ups.size - 1), tracks, stop)
   }
 
-  for study in studies { expect_true_study(study, tracks) }
+  for close_up in close_ups { expect_true_beat(close_up, tracks) }
 }
 
-test "each study shows the beat that its caption names" (sample: Sample) {
-  expect_true_studies(sample.moves())
+test "each close-up shows the beat that its caption names" (sample: Sample) {
+  expect_true_close_ups(sample.moves())
 }
 
-test "each of the gallery's studies shows the beat that its caption names" {
-  for moves in gallery() { expect_true_studies(moves) }
+test "each of the gallery's close-ups shows the beat that its caption names" {
+  for moves in gallery() { expect_true_close_ups(moves) }
 }
 
-test "on few poles, each study shows the beat that it names" (sample: Sample, poles: FewPoles) {
-  expect_true_studies(sample.moves(), poles)
+test "on few poles, each close-up shows the beat that it names" (sample: Sample, poles: FewPoles) {
+  expect_true_close_ups(sample.moves(), poles)
 }
 
-test "when the poles run out, the last study crosses out the one that's lacking" {
-  for (moves, poles) in shortages() { expect_true_studies(moves, poles) }
+test "when the poles run out, the last close-up crosses out the one that's lacking" {
+  for (moves, poles) in shortages() { expect_true_close_ups(moves, poles) }
 }
 
 fn covers(mark: Mark, box: Box) -> Bool { blots_of(mark).any(blot => blot.touches(box)) }
 
-fn expect_faces_in_sight(study: Mark) {
-  [tail, head] = study.group("lion").groups("athlete") else panic("a lion has two dancers")
+fn expect_faces_in_sight(close_up: Mark) {
+  [tail, head] = close_up.group("lion").groups("athlete") else panic("a lion has two dancers")
   for (dancer, other) in [(tail, head), (head, tail)] {
     expect not covers(other, blots_of(dancer.group("face"))[0].box)
   }
 }
 
-fn faces_its_arrow(study: Mark) -> Bool {
-  arc = arcs_in(study).first_where(drawn => drawn.role is :head) else panic("the head has no arc")
-  (arc.to.x - arc.from.x) * study.group("lion").axes.x.x > 0
+fn faces_its_arrow(close_up: Mark) -> Bool {
+  arc = arcs_in(close_up).first_where(drawn => drawn.role is :head)
+    else panic("the head has no arc")
+  (arc.to.x - arc.from.x) * close_up.group("lion").axes.x.x > 0
 }
 
-fn expect_clear_cross(study: Mark) {
-  expect not covers(study.group("lion"), blots_of(study.group("refused"))[1].box)
+fn expect_clear_cross(close_up: Mark) {
+  expect not covers(close_up.group("lion"), blots_of(close_up.group("refused"))[1].box)
 }
 
 test "a wheel's close-up has both faces in sight, and the lion faces the way that it goes" {
-  study = sheet_of("wheel {each("left", "right")}, leap 3").group("studies").groups("study")[0]
-  expect_faces_in_sight(study)
-  expect faces_its_arrow(study)
+  close_up = close_ups_on(sheet_of("wheel {each("left", "right")}, leap 3"))[0]
+  expect_faces_in_sight(close_up)
+  expect faces_its_arrow(close_up)
 }
 
 test "a refused wheel's cross is clear of the lion" {
   sheet = sheet_of("wheel {each("left", "right")}, leap 3", 2)
-  expect_clear_cross(sheet.group("studies").groups("study")[1])
+  expect_clear_cross(close_ups_on(sheet)[1])
 }
 
 // The narrowest panel that a sheet has.
@@ -175,9 +180,9 @@ const small_panel = Box { left: 0, top: 0, right: 272, bottom: 315 }
 
 // Every close-up comes through here, so this is also where its writing is checked.
 fn drawn(draw: fn(edit Canvas)) -> Mark {
-  study = drawing_of(draw)
-  expect_no_writing_on_lions(study)
-  study
+  close_up = drawing_of(draw)
+  expect_no_writing_on_lions(close_up)
+  close_up
 }
 
 fn any_move() -> Text {
@@ -202,8 +207,8 @@ test "in every close-up both faces are in sight, and a lion that leaps or wheels
   dance = perform(parse("{opening} {any_move()} {any_move()}")).dance
   for beat in dance.beats.size - 2..dance.beats.size {
     instant = instant_on(dance, beat)
-    study = drawn((edit canvas) => draw_study(edit canvas, dance, instant, small_panel))
-    expect_faces_in_sight(study)
+    close_up = drawn((edit canvas) => draw_beat(edit canvas, dance, instant, small_panel))
+    expect_faces_in_sight(close_up)
 
     // A wheel out of a sideways leap can take the head back toward the tail, who's still in the
     // air.
@@ -212,7 +217,7 @@ test "in every close-up both faces are in sight, and a lion that leaps or wheels
       and instant.head.move is some(:wheel(_))
       and dance.beats[beat].head.facing == was.spine
     if instant.head.move is some(:leap(_) | :wheel(_)) {
-      expect faces_its_arrow(study) != is_backing
+      expect faces_its_arrow(close_up) != is_backing
     }
   }
 }
@@ -222,11 +227,11 @@ fn expect_clear_stop(routine: Str) {
   moves = moves_of(routine)
   performance = perform(parse(routine), PoleLimit.of(model(moves[..moves.size - 1]).poles().size))
   mishap = performance.mishap else panic("nothing was refused")
-  study = drawn((edit canvas) => draw_stop(edit canvas, performance.dance, mishap, small_panel))
-  expect_faces_in_sight(study)
+  close_up = drawn((edit canvas) => draw_stop(edit canvas, performance.dance, mishap, small_panel))
+  expect_faces_in_sight(close_up)
 
   // This cross belongs on the tail's pole, at his feet.
-  if mishap.refusal.fault is not :shared_pole { expect_clear_cross(study) }
+  if mishap.refusal.fault is not :shared_pole { expect_clear_cross(close_up) }
 }
 
 test "whatever the head can't do, both faces are in sight and the cross is clear of the lion" {
