@@ -1,11 +1,11 @@
 // Close-ups of single beats along the foot of the page, each seen from the side. In the SVG, a
 // close-up's class is `study`, and theirs together is `studies`.
 import ./athlete { Stance }
-import ./boldness { beat_boldness, is_feat }
 import ./canvas { Box, Canvas, Pen, Point, pencil, point, red_pen }
 import ./dance { Beat, Dance }
 import ./flights { Camera, Flight }
 import ./floor { Heading, Side, Spot, turned }
+import ./highlights { pick_for_close_ups }
 import ./lion { draw_lion }
 import ./instants as moments { Instant, distinct_instants }
 import ./moves { Dancer }
@@ -23,7 +23,7 @@ const max_pixels_per_metre = 80.0
 pub fn draw_close_ups(edit canvas: Canvas, performance: Performance, frame: Box) {
   dance = performance.dance
   stops = if performance.mishap is none { 0 } else { 1 }
-  chosen = boldest_of_each_kind(distinct_instants(dance), most_close_ups - stops)
+  chosen = pick_for_close_ups(distinct_instants(dance), most_close_ups - stops)
   for n, instant in chosen {
     panel = panel_in(frame, n, chosen.size + stops)
     canvas.group("study", (edit inner) => draw_beat(edit inner, dance, instant, panel))
@@ -39,31 +39,6 @@ fn panel_in(frame: Box, position: Int, count: Int) -> Box {
   width = frame.width() / F64(count)
   left = frame.left + F64(position) * width
   Box { ..frame, left: left + 8, right: left + width - 8 }
-}
-
-// Takes each of the head's bold moves once before it takes any again with another move of the
-// tail's. A turn looks like standing still, so it's shown only if there's nothing else. The result
-// is in the order of the dance.
-fn boldest_of_each_kind(instants: [Instant], count: Size) -> List<Instant> {
-  ranked = instants.sorted_by(instant => -beat_boldness(instant))
-  var chosen = List<Instant>()
-  for is_strict in [true, false] {
-    for instant in ranked {
-      if chosen.size == count or (beat_boldness(instant) == 0 and beat_boldness(ranked[0]) > 0) {
-        break
-      }
-
-      if is_strict and not is_feat(instant.head.move) { continue }
-
-      is_repeat = chosen.any(other => {
-        other.head.move == instant.head.move and (is_strict or other.tail.move == instant.tail.move)
-      })
-
-      if not is_repeat { chosen.push(instant) }
-    }
-  }
-
-  chosen.sorted_by(instant => instant.beat)
 }
 
 // Sees `across` go from left to right, with the floor's far side leaning toward `lean`.

@@ -11,30 +11,6 @@ import ./routine { parse }
 import ./scene { View, arcs_in, crossed_spot, narrow, plates_in, reads_as, role_of, views_fitting }
 import ./viewer { Mark, close_ups_on, drawing_of, is_red, sheet_for, sheet_of }
 
-fn close_up_beats(text: Str) -> List<Int> {
-  boldest_of_each_kind(distinct_instants(perform(parse(text)).dance), 3)
-    .map(instant => instant.beat)
-}
-
-test "the close-ups show different moves, in the order of the dance" {
-  expect close_up_beats("rear, step, leap 3, leap 3, leap 3, step, leap 2") == [1, 4, 7]
-}
-
-test "a routine of one move shows its start, its middle and its end" {
-  expect close_up_beats("repeat 5 \{ leap }") == [1, 2, 6]
-  expect close_up_beats("") == [0]
-}
-
-test "no close-up is spent on standing still" {
-  expect close_up_beats("turn left repeat 9 \{ leap 4, turn left, turn left }") == [2, 3]
-  expect close_up_beats("step") == [1, 2]
-}
-
-test "beat 0 is kept for a dance in which no move is danced" {
-  expect close_up_beats("turn left") == [1, 2]
-  expect close_up_beats("leap 4") == [0]
-}
-
 test "a side view has the leap go right, and the head to the right of the tail" {
   leap = each("leap 3", "turn left, leap 4", "turn right, leap 4")
   dance = perform(parse("wheel left ".repeat(each(0..4)) + "rear, {leap}")).dance

@@ -1,7 +1,9 @@
 // Chooses which instants the sheet shows.
 //
-// On the stage, the head's `move_boldness` decides the star, which is always inked. `appeal`
-// decides the other lions, since the stage has one view and that doesn't suit every beat.
+// The stage has one view, which doesn't suit every beat. There the head's `move_boldness` decides
+// the star, which is always inked, and `appeal` decides the other lions. Each close-up has a view
+// of its own, so `beat_boldness` alone decides those. The enlargement's beats are found in
+// stretch.stet.
 import ./boldness { beat_boldness, is_feat, move_boldness }
 import ./flights { Camera }
 import ./instants { Instant }
@@ -66,6 +68,33 @@ fn has_room(picked: [Instant], shot: Shot, spacing: F64) -> Bool {
   not picked.any(other => other.figure(shot.view).rough_bounds().overlaps(room))
 }
 
+// The boldest beats, in the order of the dance.
+pub fn pick_for_close_ups(instants: [Instant], count: Size) -> List<Instant> {
+  ranked = instants.sorted_by(instant => -beat_boldness(instant))
+
+  // A turn looks like standing still, so it's shown only if there's nothing else.
+  lively = ranked.partition_point(instant => beat_boldness(instant) > 0)
+  worth_showing = if lively > 0 { ranked[..lively] } else { ranked[..] }
+
+  // Each feat of the head's is shown once, before any other pair of moves is.
+  var picked = List<Instant>()
+  for instant in worth_showing {
+    if picked.size < count and is_feat(instant.head.move) and not has_head_move(picked, instant) {
+      picked.push(instant)
+    }
+  }
+
+  for instant in worth_showing {
+    if picked.size < count and not has_both_moves(picked, instant) { picked.push(instant) }
+  }
+
+  picked.sorted_by(instant => instant.beat)
+}
+
 fn has_head_move(picked: [Instant], instant: Instant) -> Bool {
   picked.any(other => other.head.move == instant.head.move)
+}
+
+fn has_both_moves(picked: [Instant], instant: Instant) -> Bool {
+  picked.any(other => other.head.move == instant.head.move and other.tail.move == instant.tail.move)
 }
