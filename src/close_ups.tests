@@ -1,5 +1,4 @@
 import ./dance { PoleLimit }
-import ./floor { Spot }
 import ./model {
   FewPoles, Hop, Sample, Stop, Tracks, gallery, metres_between, model, moves_of, shortages,
 }
@@ -10,17 +9,6 @@ import ./performance { perform }
 import ./routine { parse }
 import ./scene { View, arcs_in, crossed_spot, narrow, plates_in, reads_as, role_of, views_fitting }
 import ./viewer { Mark, close_ups_on, drawing_of, is_red, sheet_for, sheet_of }
-
-test "a side view has the leap go right, and the head to the right of the tail" {
-  leap = each("leap 3", "turn left, leap 4", "turn right, leap 4")
-  dance = perform(parse("wheel left ".repeat(each(0..4)) + "rear, {leap}")).dance
-  beat = dance.beats.size - 2
-  head = dance.beats[beat].head
-  view = clear_view(instant_on(dance, beat), head.facing)
-  origin = Spot { x: 0, y: 0 }
-  expect view.top_of(origin.toward(head.facing, 2)) == point(1, 0)
-  expect view.top_of(origin.toward(head.spine, 2)).x > 0.5
-}
 
 // From any side of the floor, with the far side up the page and leaning either way.
 fn side_views_of(close_up: Mark, hops: [Hop]) -> List<View> {

@@ -1,7 +1,7 @@
 // The dancers' paths through the air, and the cameras that put them on the page.
 import ./canvas { Box, Point, point }
 import ./dance { Dance }
-import ./floor { Side, Spot, metres_per_square }
+import ./floor { Heading, Side, Spot, metres_per_square, turned }
 import ./moves { Move, Role }
 
 // One dancer's part in one beat. `from` and `to` are the same if the dancer stays on a pole.
@@ -44,10 +44,31 @@ fn Flight.height(self, progress: F64) -> F64 {
 // point on the page, and a metre upward moves it by `scale`.
 pub data Camera { origin: Point, east: Point, north: Point, scale: F64 }
 
-// Looks from the south and above, and from a little to one side so that no pole hides the next.
-pub fn Camera.oblique(side: Side) -> Camera {
-  lean = if side is :right { 0.58 } else { -0.58 }
-  Camera { origin: point(0, 0), east: point(1, 0), north: point(lean, -0.36), scale: 1 }
+// How far a metre of the floor's depth goes across the page, so that no pole hides the one behind.
+fn lean_toward(side: Side) -> F64 {
+  if side is :right { 0.58 } else { -0.58 }
+}
+
+// Looks from the south and above, with the floor's far side leaning toward `lean`.
+pub fn Camera.oblique(lean: Side) -> Camera {
+  Camera {
+    origin: point(0, 0),
+    east: point(1, 0),
+    north: point(lean_toward(lean), -0.36),
+    scale: 1,
+  }
+}
+
+// Looks from lower down, and sees `across` go from left to right.
+pub fn Camera.side_on(across: Heading, lean: Side) -> Camera {
+  away = turned(across, :left)
+  depth = point(lean_toward(lean), -0.24)
+  Camera {
+    origin: point(0, 0),
+    east: point(F64(across.dx), 0) + depth * F64(away.dx),
+    north: point(F64(across.dy), 0) + depth * F64(away.dy),
+    scale: 1,
+  }
 }
 
 // Enlarges the floor, and not what stands on it.

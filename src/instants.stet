@@ -1,6 +1,6 @@
 // The middle of each beat, which is when the lion is drawn.
 import ./athlete { stance_for }
-import ./dance { Dance }
+import ./dance { Beat, Dance }
 import ./flights { Camera, Flight, flight_on }
 import ./lion { Figure }
 
@@ -8,6 +8,16 @@ pub data Instant { beat: Int, head: Flight, tail: Flight }
 
 pub fn instant_on(dance: Dance, beat: Int) -> Instant {
   Instant { beat, head: flight_on(dance, beat, :head), tail: flight_on(dance, beat, :tail) }
+}
+
+// Both dancers stay on the poles where the dance ended.
+pub fn holding_still(dance: Dance, beat: Int) -> Instant {
+  Beat { head, tail, .. } = dance.last_beat()
+  Instant {
+    beat,
+    head: Flight { role: :head, move: none, from: head.spot, to: head.spot },
+    tail: Flight { role: :tail, move: none, from: tail.spot, to: tail.spot },
+  }
 }
 
 // A beat that repeats an earlier one on the same poles is left out. So is the opening pose, unless

@@ -7,8 +7,8 @@ import ./moves { Dancer }
 import ./paint { blots_of, is_inside }
 import ./performance { perform }
 import ./routine { parse }
-import ./close_ups { clear_view, spread_for_cross }
 import ./viewer { Axes, Mark, close_ups_on, drawing_of, groups_in, sheet_of }
+import ./views { clear_view, spread_for_cross }
 
 fn figure_with(head: Point) -> Figure {
   Figure {
