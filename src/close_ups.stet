@@ -5,8 +5,8 @@ import ./dance { Dance }
 import ./flights { Camera, Flight }
 import ./floor { Spot }
 import ./highlights { pick_for_close_ups }
+import ./instants { Instant, distinct_instants, holding_still }
 import ./lion { draw_lion }
-import ./instants as moments { Instant, distinct_instants, holding_still }
 import ./pencilwork {
   caption_height, draw_arc, draw_caption, draw_measurement, draw_pole_top, pen_for,
 }

@@ -1,8 +1,8 @@
 import ./dance { PoleLimit }
+import ./instants { instant_on }
 import ./model {
   FewPoles, Hop, Sample, Stop, Tracks, gallery, metres_between, model, moves_of, shortages,
 }
-import ./instants as moments { instant_on }
 import ./moves { Move }
 import ./paint { blots_of, expect_no_writing_on_lions }
 import ./performance { perform }

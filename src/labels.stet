@@ -1,9 +1,9 @@
 // Finds a place on the stage for each lion's label, which names its beat.
 import ./canvas { Box, Canvas, pencil, point }
 import ./flights { Camera }
+import ./instants { Instant }
 import ./lettering { text_box, text_width, write_centered }
 import ./lion { Figure }
-import ./instants as moments { Instant }
 
 const label_size = 13.0
 

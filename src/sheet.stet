@@ -1,5 +1,6 @@
 // Lays out the whole page.
 import ./canvas { Box, Canvas, Pen, graphite, pencil, point }
+import ./close_ups { draw_close_ups }
 import ./contest { Contest }
 import ./enlargement { draw_stage_with_enlargement }
 import ./escaping { escaped }
@@ -11,7 +12,6 @@ import ./pencilwork { pen_for }
 import ./performance { Performance }
 import ./plan { draw_both_plans, draw_plan }
 import ./scoreboard { draw_scoreboard }
-import ./close_ups { draw_close_ups }
 
 // The last row of squares is a margin for the plan's key, which hangs below the plan's frame.
 const page_height = 1220

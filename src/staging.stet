@@ -3,8 +3,8 @@ import ./canvas { Box, Point, point }
 import ./flights { Camera, Flight, distinct_flights }
 import ./floor { Spot }
 import ./highlights { pick_for_stage }
+import ./instants { Instant, distinct_instants }
 import ./labels { InkedInstant, clearance, ink_those_with_room }
-import ./instants as moments { Instant, distinct_instants }
 import ./performance { Performance }
 import ./refused { cross_box, refused_bounds, refused_flight }
 import ./views { stage_view }

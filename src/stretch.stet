@@ -1,7 +1,7 @@
 // Finds the boldest stretch of a long dance.
 import ./boldness { beat_boldness }
 import ./dance { Dance }
-import ./instants as moments { Instant, instant_on }
+import ./instants { Instant, instant_on }
 
 // The beats around the longest leap, in which the head travels `squares` at most. Of equals, it's
 // the one whose beats are boldest in all, and then the earliest.
