@@ -60,6 +60,7 @@ pub const graphite: Str = "#4b4a50"
 pub const red_ink: Str = "#d2202a"
 pub const pencil = Pen { color: graphite, width: 1.3, opacity: 0.85 }
 pub const light_pencil = Pen { color: graphite, width: 0.9, opacity: 0.5 }
+pub const writing_pen = Pen { color: graphite, width: 1.5 }
 pub const red_pen = Pen { color: red_ink, width: 2.4 }
 
 pub fn number(value: F64) -> Text {

@@ -2,18 +2,18 @@
 // wrong.
 import math { tau }
 import ./canvas {
-  Canvas, Pen, Point, curve, direction, graphite, pencil, point, polyline, red_ink, red_pen,
+  Canvas, Pen, Point, curve, direction, pencil, point, polyline, red_ink, red_pen, writing_pen,
 }
 import ./lettering { text_width, wrap, write, write_centered }
 import ./paper { margin_left, square }
+import ./pencilwork { draw_heading }
 import ./performance { Performance }
 import ./routine { Routine }
 import ./score { Score }
 
 const left = margin_left + square
 const width = 280.0
-pub const writing = Pen { color: graphite, width: 1.5 }
-const red_writing = Pen { color: red_ink, width: 1.8 }
+const red_writing_pen = Pen { color: red_ink, width: 1.8 }
 
 const listing_size = 14.0
 const listing_rows = 15
@@ -22,7 +22,7 @@ const tally_rows = 2
 
 pub fn draw_margin(edit canvas: Canvas, performance: Performance) {
   score = performance.score
-  draw_heading(edit canvas, "the routine", 60)
+  draw_heading(edit canvas, "the routine", point(left, 60))
   draw_listing(edit canvas, performance.routine, performance.mishap?.cue, 100)
   draw_tally(edit canvas, "leaps", score.leaps, 440)
   draw_tally(edit canvas, "poles", score.poles, 560)
@@ -30,12 +30,12 @@ pub fn draw_margin(edit canvas: Canvas, performance: Performance) {
 
   if performance.mishap is some(mishap) {
     canvas.group("note", (edit inner) => {
-      draw_heading(edit inner, "the dance stops here", 960)
-      draw_paragraph(edit inner, mishap.explanation(), 1000, red_writing)
+      draw_heading(edit inner, "the dance stops here", point(left, 960))
+      draw_paragraph(edit inner, mishap.explanation(), 1000, red_writing_pen)
     })
   } else {
-    draw_heading(edit canvas, "your turn", 960)
-    draw_paragraph(edit canvas, challenge(score), 1000, writing)
+    draw_heading(edit canvas, "your turn", point(left, 960))
+    draw_paragraph(edit canvas, challenge(score), 1000, writing_pen)
   }
 }
 
@@ -47,11 +47,6 @@ fn challenge(score: Score) -> Text {
   "Can you fit the same {score.daring()}, onto fewer than {score.poles.with_commas()} poles?"
 }
 
-pub fn draw_heading(edit canvas: Canvas, text: Str, y: F64, x: F64 = left) {
-  write(edit canvas, text, point(x, y - 2), 19, Pen { ..writing, width: 1.9 })
-  canvas.sketch([point(x - 2, y + 8), point(x + text_width(text, 19), y + 7)], pencil)
-}
-
 fn draw_paragraph(edit canvas: Canvas, text: Str, y: F64, pen: Pen) {
   for row, line in wrap(text, 17, width) {
     write(edit canvas, line, point(left, y + F64(row) * 30), 17, pen)
@@ -59,11 +54,11 @@ fn draw_paragraph(edit canvas: Canvas, text: Str, y: F64, pen: Pen) {
 }
 
 // A word of the routine as it's copied out, `x` along its row.
-data Entry { text: Text, cue: Size, row: Int, x: F64 }
+data CopiedWord { text: Text, cue: Size, row: Int, x: F64 }
 
 // Keeps the author's line breaks, and adds more where a line is too long.
-fn lay_out(routine: Routine) -> List<Entry> {
-  var entries = List<Entry>(), row = 0, x = 0.0, depth = 0
+fn lay_out(routine: Routine) -> List<CopiedWord> {
+  var words = List<CopiedWord>(), row = 0, x = 0.0, depth = 0
   for at, cue in routine.cues {
     next = routine.cues.get(at + 1)
     has_comma = next?.line == cue.line and next?.word != :end and cue.word is not :repeat(_)
@@ -78,38 +73,38 @@ fn lay_out(routine: Routine) -> List<Entry> {
       x = min(F64(min(depth, 4)) * square, max(width - length, 0))
     }
 
-    entries.push(Entry { text, cue: at, row, x })
+    words.push(CopiedWord { text, cue: at, row, x })
     x += text_width("{text} ", listing_size)
     if cue.word is :repeat(_) { depth += 1 }
   }
 
-  entries
+  words
 }
 
 // Of a routine that's too long, this shows the start, or else the part that leads to the refused
 // move.
 fn draw_listing(edit canvas: Canvas, routine: Routine, refused_cue: Size?, y: F64) {
-  entries = lay_out(routine)
-  first_row = if refused_cue is some(cue) { max(entries[cue].row + 1 - listing_rows, 0) } else { 0 }
+  words = lay_out(routine)
+  first_row = if refused_cue is some(cue) { max(words[cue].row + 1 - listing_rows, 0) } else { 0 }
   if first_row > 0 {
-    write(edit canvas, "...", point(left, y - 18), listing_size, writing)
+    write(edit canvas, "...", point(left, y - 18), listing_size, writing_pen)
   }
 
-  for entry in entries {
-    if entry.row < first_row { continue }
-    at = point(left + entry.x, y - 2 + F64(entry.row - first_row) * square)
-    if entry.row == first_row + listing_rows {
-      return write(edit canvas, "...", at - point(0, 4), listing_size, writing)
+  for word in words {
+    if word.row < first_row { continue }
+    at = point(left + word.x, y - 2 + F64(word.row - first_row) * square)
+    if word.row == first_row + listing_rows {
+      return write(edit canvas, "...", at - point(0, 4), listing_size, writing_pen)
     }
 
-    pen = if entry.cue == refused_cue { red_writing } else { writing }
-    write(edit canvas, entry.text, at, listing_size, pen)
+    pen = if word.cue == refused_cue { red_writing_pen } else { writing_pen }
+    write(edit canvas, word.text, at, listing_size, pen)
   }
 }
 
 // Strokes in bundles of five, for as many as there's room for.
 fn draw_tally(edit canvas: Canvas, label: Str, count: Int, y: F64) {
-  draw_heading(edit canvas, "{label}: {count.with_commas()}", y)
+  draw_heading(edit canvas, "{label}: {count.with_commas()}", point(left, y))
   shown = min(count, strokes_per_row * tally_rows)
   canvas.group("tally-{label}", (edit inner) => {
     for n in 0..shown {
@@ -133,7 +128,7 @@ fn draw_tally(edit canvas: Canvas, label: Str, count: Int, y: F64) {
       "and {(count - shown).with_commas()} more",
       point(left + 100, y + 92),
       12,
-      writing,
+      writing_pen,
     )
   }
 }

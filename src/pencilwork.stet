@@ -1,10 +1,10 @@
-// The pencilled parts of a picture: poles, flight arcs and measurements.
+// The pencilled parts of a picture: poles, flight arcs, measurements, headings and captions.
 import ./canvas {
   Box, Canvas, Pen, Point, direction, graphite, light_pencil, oval, paper_color, pencil, point,
-  polyline,
+  polyline, writing_pen,
 }
 import ./flights { Camera, Flight }
-import ./lettering { text_box, write_centered }
+import ./lettering { text_box, text_width, write, write_centered }
 import ./moves { Role }
 
 const plate_metres = 0.17
@@ -85,6 +85,14 @@ pub fn draw_measurement(edit canvas: Canvas, from: Point, to: Point, metres: F64
       opacity: 1,
     })
   })
+}
+
+const heading_size = 19.0
+
+// The words go just above `start` and run to its right, and they're underlined.
+pub fn draw_heading(edit canvas: Canvas, text: Str, start: Point) {
+  write(edit canvas, text, start + point(0, -2), heading_size, Pen { ..writing_pen, width: 1.9 })
+  canvas.sketch([start + point(-2, 8), start + point(text_width(text, heading_size), 7)], pencil)
 }
 
 pub const caption_height = 52.0

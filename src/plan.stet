@@ -1,13 +1,12 @@
 // The poles from above, on the paper's own squares, to show which ones earn their keep.
-import ./canvas { Box, Canvas, Pen, Point, curve, oval, paper_color, pencil, point }
+import ./canvas { Box, Canvas, Pen, Point, curve, oval, paper_color, pencil, point, writing_pen }
 import ./dance { Dance }
 import ./flights { Camera, distinct_flights, flight_on }
 import ./floor { Spot, metres_per_square }
 import ./lettering { pencilled, text_width, write, write_centered }
-import ./margin { draw_heading, writing }
 import ./moves { Role }
 import ./paper { square }
-import ./pencilwork { caption_height, draw_arrowhead, draw_caption, pen_for }
+import ./pencilwork { caption_height, draw_arrowhead, draw_caption, draw_heading, pen_for }
 import ./performance { Performance }
 
 const reused_color: Str = "#ffd75e"
@@ -27,12 +26,8 @@ pub fn draw_both_plans(
   frame: Box,
 ) {
   saved = challenge.score.poles - winner.score.poles
-  draw_heading(
-    edit canvas,
-    "{saved.with_noun("pole", "poles")} saved",
-    frame.top + 25,
-    frame.left + 20,
-  )
+  heading = "{saved.with_noun("pole", "poles")} saved"
+  draw_heading(edit canvas, heading, point(frame.left + 20, frame.top + 25))
 
   // A plan can reach 20 pixels past its picture, so there's twice that between the two.
   both = Box { ..frame, top: frame.top + 90, bottom: frame.bottom - caption_height }
@@ -58,7 +53,7 @@ fn draw_named_floor(
   poles = ": {performance.score.poles.with_commas()} poles"
   label = pencilled(name, 14, picture.width() - text_width(poles, 14)) + poles
   canvas.group("floor", (edit inner) => {
-    write_centered(edit inner, label, point(picture.center().x, picture.top - 32), 14, writing)
+    write_centered(edit inner, label, point(picture.center().x, picture.top - 32), 14, writing_pen)
     draw_floor(
       edit inner,
       performance.dance,

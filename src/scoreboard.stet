@@ -1,8 +1,8 @@
 // The top of a contest's standings, as it's drawn on the sheet.
-import ./canvas { Box, Canvas, Pen, Point, pencil, point, red_pen }
+import ./canvas { Box, Canvas, Pen, Point, pencil, point, red_pen, writing_pen }
 import ./contest { Contest, Standing }
 import ./lettering { pencilled, text_width, write }
-import ./margin { draw_heading, writing }
+import ./pencilwork { draw_heading }
 
 const most_rows = 8
 const row_height = 40.0
@@ -17,7 +17,7 @@ const tag_x = 440.0
 
 pub fn draw_scoreboard(edit canvas: Canvas, contest: Contest, frame: Box) {
   heading = if contest.standings[0].has_won() { "the standings" } else { "the challenge stands" }
-  draw_heading(edit canvas, heading, frame.top + 25, frame.left + place_x)
+  draw_heading(edit canvas, heading, point(frame.left + place_x, frame.top + 25))
 
   var start = point(frame.left, frame.top + 71)
   for standing in contest.standings.first_items(most_rows) {
@@ -27,7 +27,7 @@ pub fn draw_scoreboard(edit canvas: Canvas, contest: Contest, frame: Box) {
 
   more = contest.standings.size - most_rows
   if more > 0 {
-    write(edit canvas, "and {more.with_commas()} more", start + point(name_x, 0), size, writing)
+    write(edit canvas, "and {more.with_commas()} more", start + point(name_x, 0), size, writing_pen)
   }
 }
 
@@ -35,8 +35,8 @@ pub fn draw_scoreboard(edit canvas: Canvas, contest: Contest, frame: Box) {
 fn draw_row(edit canvas: Canvas, contest: Contest, standing: Standing, start: Point) {
   place: Text = if standing.placing is some(placing) { "{placing.place}." } else { "out" }
   name = pencilled(contest.name_of(standing), size, name_width)
-  write(edit canvas, place, start + point(place_x, 0), size, writing)
-  write(edit canvas, name, start + point(name_x, 0), size, writing)
+  write(edit canvas, place, start + point(place_x, 0), size, writing_pen)
+  write(edit canvas, name, start + point(name_x, 0), size, writing_pen)
   if standing.placing is some(placing) {
     poles = "{placing.poles.with_commas()} poles"
     write(
@@ -44,7 +44,7 @@ fn draw_row(edit canvas: Canvas, contest: Contest, standing: Standing, start: Po
       poles,
       start + point(poles_right - text_width(poles, size), 0),
       size,
-      writing,
+      writing_pen,
     )
   }
 
