@@ -1,27 +1,24 @@
 # Fewest Poles Wins
 
-Write a lion dance in six words, and get a motion study of it on squared paper, as an SVG. A pole
-rises wherever a dancer lands, and the best routines need the fewest.
+Fewest Poles Wins is a drawing game. You write a lion dance for two dancers, and a pole rises wherever
+one of them lands. The program draws the dance as a motion study on squared paper, and scores it. The
+best routines fit the most daring onto the fewest poles.
 
-    stet build                                          # writes tmp/main
-    tmp/main routines/forest.lion -o tmp/forest.svg     # 8 leaps on 24 poles
-    tmp/main routines/thrifty.lion -o tmp/thrifty.svg   # the same daring on 11
-    tmp/main routines/too-far.lion -o tmp/too-far.svg   # stops at an impossible leap
-    tmp/main routines/forest.lion --poles 10 -o tmp/ten.svg   # stops when 10 poles run out
-    echo 'rear, repeat 3 { leap }' | tmp/main > tmp/mine.svg
+In this routine the lion rears, and then leaps three times. From this folder, build the program and
+dance it:
 
-The score goes to standard error. The exit code is 1 after an impossible move, which still gives a
-drawing, 2 if the routine can't be read or is too long, or if `-o` would overwrite a routine, and 3 if
-the drawing can't be written.
+    stet build
+    echo 'rear, repeat 3 { leap }' | tmp/main -o tmp/mine.svg
 
-`-o` refuses any file that reads as a routine and isn't blank, whether or not this run reads it. It
-also refuses any file that the run reads by name. That leaves two things unprotected:
-- `-o` may replace a file with a mistake in it, unless the run reads that file by name. So
-  `sed s/lep/leap/ r | tmp/main -o r` replaces `r`.
-- The shell's `>` and `>>` aren't checked. `tmp/main r > r` empties the routine before the program
-  starts, and `tmp/main r >> r` adds the drawing to its end.
+The program prints the score:
+
+    3 leaps over 3 different gaps, 3.0 m in all, on 5 poles
+
+It also saves the drawing, which is called the sheet. Open `tmp/mine.svg` in a browser to see it.
 
 ## The words
+
+A routine is written in six words.
 
 | Word | What the dancer does |
 |-|-|
@@ -43,26 +40,57 @@ A move is impossible if it would:
 - land the head on the tail's pole, as `leap 2` does backward.
 - carry the head back over the tail, as a longer leap does backward.
 
-The margin circles leaps over poles. To beat a friend, match their leaps, their number of different
-gaps and their total length, on fewer poles.
+An impossible move ends the dance there. You still get the score and the sheet, with a note that says
+why the dance stopped.
+
+A routine's daring is its number of leaps, its number of different gaps and the leaps' total length.
+A gap is a pair of poles that the head leapt between, in either direction. To beat a friend, match
+their daring on fewer poles.
+
+## Dancing a routine
+
+Name the routine's file, or else give the routine on standard input. There are three samples to try:
+
+    tmp/main routines/forest.lion -o tmp/forest.svg     # 8 leaps on 24 poles
+    tmp/main routines/thrifty.lion -o tmp/thrifty.svg   # the same daring on 11
+    tmp/main routines/too-far.lion -o tmp/too-far.svg   # stops at an impossible leap
+
+The sheet is an SVG. Without `-o`, it goes to standard output. The score goes to standard error.
+
+| Exit code | What it means |
+|-|-|
+| 0 | The routine was danced to its end. |
+| 1 | A move was impossible. There's still a score and a sheet. |
+| 2 | The routine can't be read or is too long, or `-o` would overwrite a routine. |
+| 3 | The sheet can't be written. |
 
 ## The sheet
 
-The stage shows every pole and flight, with up to five lions. If the head dances any leap or rear, one
-of them is on a beat when it makes the boldest. No writing is under or on a lion, and each lion on the
-stage has a label with its beat. In the close-ups, neither dancer hides the other's face.
+The large picture is the stage. It shows every pole and flight, with up to five lions, and each lion
+has a label with its beat. If the head dances any leap or rear, one of the lions is on a beat when it
+makes the boldest. Longer leaps are bolder, and a rear comes between a leap of 2 and a leap of 3. If
+the dance is a thin strip, its boldest stretch is enlarged beside it.
+
+Below the stage, a plan shows the poles from above, with the landings on each. Up to three close-ups
+show single beats, and in them neither dancer hides the other's face. The margin copies out the
+routine, and circles its leaps over its poles. No writing is under or on a lion.
 
 Some things don't always fit:
 - A number without room is left out, even on the plan or in the enlargement. That goes for a
   measurement, and for a pole's count of landings on a wide plan or from 100 up.
-- The margin cuts a count above 9,223,372,036,854,775,807 short, and ends it with `...`.
+- The margin cuts a count above 9,223,372,036,854,775,807 to its first 18 digits, and ends it with
+  `...`.
 - Long names, or those with letters that the pencil lacks, can look alike on a contest's sheet. The
   printed standings give them in full.
 
 ## The poles that you have
 
 `--poles N` gives the dance N poles at most, counting the opening two. A move is then also impossible
-if it would need more, and it ends the drawing as any impossible move does:
+if it would need more, and it ends the drawing as any impossible move does. For example,
+
+    tmp/main routines/forest.lion --poles 10 -o tmp/ten.svg
+
+stops in the middle of the routine, and prints:
 
     3 leaps over 3 different gaps, 4.5 m in all, on 10 poles
     poles: line 4: Beat 6: wheel left would need more than 10 poles.
@@ -76,6 +104,8 @@ N is a whole number from 2 to 4,294,967,295, typed without commas. Anything else
 writes only a message, and so does `--poles` with `--against`.
 
 ## A contest
+
+`--against` names a challenge, and judges each of the other routines as an answer to it. For example,
 
     tmp/main --against routines/forest.lion routines/thrifty.lion routines/too-far.lion -o tmp/won.svg
 
@@ -105,8 +135,19 @@ The exit code is 0 whoever wins. The first of these stops a contest, with no sta
 | `-o` would overwrite a routine, in the contest or not | 2 |
 | the sheet can't be written | 3 |
 
-A routine can still come through a pipe that has a name, such as `/dev/stdin`. `-o` then also
+A routine can still come through a pipe that has a name, such as `/dev/stdin`.
+
+## What `-o` won't replace
+
+`-o` refuses any file that reads as a routine and isn't blank, whether or not this run reads it. It
+also refuses any file that the run reads by name. If a contest's routine comes through a pipe, `-o`
 refuses a file that has just the bytes that were piped, unless it's blank.
+
+That leaves two things unprotected:
+- `-o` may replace a file with a mistake in it, unless the run reads that file by name. So
+  `sed s/lep/leap/ r | tmp/main -o r` replaces `r`.
+- The shell's `>` and `>>` aren't checked. `tmp/main r > r` empties the routine before the program
+  starts, and `tmp/main r >> r` adds the drawing to its end.
 
 ## The limit on moves
 
@@ -129,9 +170,13 @@ The routine's text has no limit, and is read whole. Repeats nested 100,000 deep 
 seconds. `-o` reads a file whole before it replaces it, which takes 0.1 s and 130 MB for the largest
 sheet.
 
-## How sure it is
+## What is proved, and what is only tested
 
-**Proved,** from the routine's words as they were read, to the dance and its score:
+The rules of the dance, its score and a contest's ranking are proved, so they hold for every routine.
+Reading the text, wording the messages and drawing the sheet are only tested, on chosen and generated
+routines. `stet prove` checks the proofs, and `stet test --scripts` runs the tests.
+
+**These rules are proved,** from the routine's words as they were read, to the dance and its score:
 - The head starts two squares in front of the tail, and both face ahead.
 - The head dances the routine's moves in order, as if each repeat were written out. The tail performs
   each of them on the next beat, including the last.
@@ -151,9 +196,10 @@ sheet.
 - The refused move changes nothing. The dance records truly which word it was, its beat, why it's
   impossible, where the head would have landed and where the tail stood.
 - The score truly counts the head's leaps, their total length in squares, their different gaps and the
-  poles. A gap is a pair of poles that the head leapt between, in either direction.
+  poles.
 
-**Proved of a contest,** from each routine's score, or the fact that it stopped, to the standings:
+**These rules of a contest are proved,** from each routine's score, or the fact that it stopped, to the
+standings:
 - Each routine is listed once. It's placed exactly when it finished with the challenge's leaps, gaps
   and length.
 - A place is one more than the number of placed routines with fewer poles. Better places are listed
@@ -165,7 +211,7 @@ sheet.
 The rest of a contest is only tested: that each routine gets the score or the message that it gives
 alone, the order within a tie and among those that are out, and the printed lines.
 
-**Partly proved:**
+**These rules are proved only in part:**
 - `-o` doesn't replace a routine. It's proved that if `-o` finds an ordinary file there, it saves over
   it only after reading it, and judging that it holds no routine. That judgement is only tested, and so
   is recognising the run's own files.
@@ -181,10 +227,10 @@ than any dance reaches. The proofs start from that count, so the cut is only tes
 No proof covers reading text, writing it or drawing. The proofs are about runs that finish, so they
 don't rule out a crash or running out of memory.
 
-**Only tested:** reading a routine's text, reading `--poles` and handing it to the dance, turning
-squares into metres, the wording of the score and the notes, the line numbers in messages, the exit
-codes, and the whole drawing. The tests read the SVG back, and compare it with a separate model of the
-dance, on about 70 fixed routines and on generated ones. They check that:
+**The rest is only tested.** That covers reading a routine's text, reading `--poles` and handing it to
+the dance, turning squares into metres, the wording of the score and the notes, the line numbers in
+messages, the exit codes, and the whole drawing. The tests read the SVG back, and compare it with a
+separate model of the dance, on about 70 fixed routines and on generated ones. They check that:
 - on the stage, in its enlargement and in the close-ups, each pole, arc, dancer, measurement and red
   cross is where the dance put it, to within a pixel, and each label is true.
 - the plan has each pole's landings, gold on just those with two or more, and the opening poles marked.
@@ -203,5 +249,6 @@ dancer hides the other's face, and that the writing and the cross are clear of t
 Past 10,000 poles, the tests cover the thinning and the sizes of three files, and not
 where the marks are. The rest of the lion's looks, and the letters' shapes, were only checked by eye.
 
-**Checked as it runs:** that each letter on the sheet has a shape, that each coordinate is finite, and
-any index or sum that the compiler couldn't prove safe. A failure there stops the program.
+**A few things are checked as the program runs.** It checks that each letter on the sheet has a shape,
+that each coordinate is finite, and any index or sum that the compiler couldn't prove safe.
+A failure there stops the program.
