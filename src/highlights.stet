@@ -33,11 +33,11 @@ pub fn shots_of(instants: [Instant], view: Camera) -> List<Shot> {
 // it's the most appealing shot. A tie goes to the first.
 pub fn star_of(shots: [Shot]) -> Shot {
   feats = shots.filter(shot => is_feat(shot.instant.head.move))
-  feats.max_by(
-    shot => (move_boldness(shot.instant.head.move), shot.clarity.round_to(2), shot.appeal)
-  )
-    else shots.max_by(shot => shot.appeal)
-    else panic("a dance has an instant")
+  boldest_feat = feats.max_by(shot => {
+    (move_boldness(shot.instant.head.move), shot.clarity.round_to(2), shot.appeal)
+  })
+
+  boldest_feat else shots.max_by(shot => shot.appeal) else panic("a dance has an instant")
 }
 
 // The star, and then the most appealing instants whose lions stay `spacing` apart in the view.
