@@ -69,7 +69,7 @@ The sheet is an SVG. Without `-o`, it goes to standard output. The score goes to
 The large picture is the stage. It shows every pole and flight, with up to five lions, and each lion
 has a label with its beat. If the head dances any leap or rear, one of the lions is on a beat when it
 makes the boldest. Longer leaps are bolder, and a rear comes between a leap of 2 and a leap of 3. If
-the dance is a thin strip, its boldest stretch is enlarged beside it.
+the dance is a thin strip, its boldest stretch is enlarged in the room that's left, if there's enough.
 
 Below the stage, a plan shows the poles from above, with the landings on each. Up to three close-ups
 show single beats, and in them neither dancer hides the other's face. The margin copies out the
